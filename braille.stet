@@ -1,0 +1,1 @@
+// Turns a stream of melody notes into lines of braille music.
