@@ -1,0 +1,19 @@
+// The parts of a melody, as the caller describes them.
+
+must only panic explicitly
+
+// A note's name. Each octave runs from C up to B.
+pub type Letter = c | d | e | f | g | a | b
+
+// Middle C is in octave 4. Braille has octave signs for these nine.
+pub type Octave = u8 where it <= 8
+
+pub type Alteration = double_flat | flat | natural | sharp | double_sharp
+
+// A pitch as it sounds and is spelled. An F sharp is `sharp` even if the key makes it so.
+pub data Pitch { letter: Letter, alteration: Alteration, octave: Octave }
+
+pub const letters_per_octave = 7
+
+// Returns how many lines and spaces of a staff the pitch is above the lowest C.
+pub fn Pitch.position(self) -> Int { Int(@octave) * letters_per_octave + Int(@letter) }
