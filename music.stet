@@ -13,7 +13,11 @@ pub type Alteration = double_flat | flat | natural | sharp | double_sharp
 // A pitch as it sounds and is spelled. An F sharp is `sharp` even if the key makes it so.
 pub data Pitch { letter: Letter, alteration: Alteration, octave: Octave }
 
+// A key signature: its number of sharps, or minus its number of flats.
+pub type Key = Int where -7 <= it <= 7
+
 pub const letters_per_octave = 7
+pub const position_count = 9 * letters_per_octave
 
 // Returns how many lines and spaces of a staff the pitch is above the lowest C.
 pub fn Pitch.position(self) -> Int { Int(@octave) * letters_per_octave + Int(@letter) }

@@ -1,0 +1,55 @@
+// Decides when a note needs an accidental. As in print, one lasts to the end of its measure, and
+// only for that letter in that octave.
+
+must only panic explicitly
+
+import arrays
+import ./music { Alteration, Key, Letter, Pitch, position_count }
+
+// How the reader would take a note that has no accidental.
+pub type InForce =
+  | as_in_key
+  | altered(Alteration)
+  // It was altered on an earlier line of this measure. A reader who has come from there would still
+  // alter it, and one who starts on this line wouldn't.
+  | in_doubt
+
+// What's in force at each position of the staff. `Accidentals {}` begins a measure.
+pub data Accidentals { in_force: [InForce; position_count] = [:as_in_key; position_count] }
+
+pub fn Accidentals.needs_sign(self, key: Key, pitch: Pitch) -> Bool {
+  match @in_force[pitch.position()] {
+    :as_in_key => pitch.alteration != alteration_in_key(key, pitch.letter)
+    :altered(alteration) => pitch.alteration != alteration
+    :in_doubt => true
+  }
+}
+
+// Notes that the pitch has been written.
+pub fn Accidentals.record(edit self, key: Key, pitch: Pitch) {
+  is_in_key = pitch.alteration == alteration_in_key(key, pitch.letter)
+  @in_force[pitch.position()] = if is_in_key { :as_in_key } else { :altered(pitch.alteration) }
+}
+
+// Returns what's in force once the measure has run over to a new line.
+pub fn Accidentals.on_next_line(self) -> Accidentals {
+  Accidentals {
+    in_force: arrays.map(@in_force, each => if each is :as_in_key { each } else { :in_doubt }),
+  }
+}
+
+// Flats join a signature in the opposite order.
+table place_among_sharps(letter: Letter) -> Int {
+  :f => 1
+  :c => 2
+  :g => 3
+  :d => 4
+  :a => 5
+  :e => 6
+  :b => 7
+}
+
+fn alteration_in_key(key: Key, letter: Letter) -> Alteration {
+  place = place_among_sharps(letter)
+  if place <= key { :sharp } else if 8 - place <= -key { :flat } else { :natural }
+}
