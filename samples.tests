@@ -1,7 +1,31 @@
 // The standard tables, and a short way to write music, for the other tests.
 
+import arrays
 import ./music { Alteration, Letter, Octave, Pitch }
 import ./octaves { IntervalRules }
+import ./signs { Cell, SignTables }
+
+pub fn cells(ascii: Str) -> List<Cell> { copy ascii.bytes }
+
+fn note_row(ascii: Str) -> [List<Cell>; 7] {
+  arrays.map([0, 1, 2, 3, 4, 5, 6], letter => cells(ascii[letter..letter + 1]))
+}
+
+// These are in Braille ASCII.
+pub fn standard_signs() -> SignTables {
+  SignTables {
+    notes: [note_row("YZ&=(!)"), note_row("NOPQRST"), note_row(`?:$]\[W`), note_row("DEFGHIJ")],
+    rests: [cells("M"), cells("U"), cells("V"), cells("X")],
+    dot: cells("'"),
+    accidentals: [cells("<<"), cells("<"), cells("*"), cells("%"), cells("%%")],
+    octaves: arrays.map(["@@", "@", "^", "_", `"`, ".", ";", ",", ",,"], cells),
+    space: cells(" "),
+    sectional_bar: cells("<K'"),
+    final_bar: cells("<K"),
+    repeat: cells("7"),
+    hyphen: cells(`"`),
+  }
+}
 
 pub const standard_intervals = IntervalRules {
   unison: :unmarked,

@@ -1,0 +1,121 @@
+// The caller's sign tables, the order that signs may come in, and the check that a reader can tell
+// them apart.
+
+must only panic explicitly
+
+import ./music { Alteration, Letter, Octave }
+
+// One braille cell. Cells are only copied and compared, so they can be dot patterns, Braille ASCII
+// or an embosser's own codes.
+pub type Cell = u8
+
+// Braille has one set of note and rest signs for each of these pairs of values.
+pub type Shape = whole_or_16th | half_or_32nd | quarter_or_64th | eighth_or_128th
+
+// The cells of each sign. A sign has one or more.
+pub data SignTables {
+  // A row for each of whole, half, quarter and eighth notes, with the letters from C to B.
+  notes: [[List<Cell>; 7]; 4],
+  // The whole, half, quarter and eighth rest.
+  rests: [List<Cell>; 4],
+  dot: List<Cell>,
+  // Double flat, flat, natural, sharp and double sharp.
+  accidentals: [List<Cell>; 5],
+  // Octaves 0 to 8.
+  octaves: [List<Cell>; 9],
+  // Goes between the measures of a line. It's usually a blank cell.
+  space: List<Cell>,
+  sectional_bar: List<Cell>,
+  final_bar: List<Cell>,
+  // Stands for a measure that's the same as the one before.
+  repeat: List<Cell>,
+  // Ends a line whose last measure goes on in the next.
+  hyphen: List<Cell>,
+}
+
+// Names an entry of the tables.
+pub type Sign =
+  | note(Shape, Letter)
+  | rest(Shape)
+  | dot
+  | accidental(Alteration)
+  | octave(Octave)
+  | space
+  | sectional_bar
+  | final_bar
+  | repeat
+  | hyphen
+
+pub const all_signs: List<Sign> = list_signs()
+
+fn list_signs() -> List<Sign> {
+  var signs = Shape.all.flat_map(shape => Letter.all.map(letter => Sign.note(shape, letter)))
+  for shape in Shape.all { signs.push(:rest(shape)) }
+  for alteration in Alteration.all { signs.push(:accidental(alteration)) }
+  for octave in 0..=8 { signs.push(:octave(u8(octave))) }
+  signs + [:dot, :space, :sectional_bar, :final_bar, :repeat, :hyphen]
+}
+
+pub fn SignTables.cells(self, sign: Sign) -> [Cell] {
+  match sign {
+    :note(shape, letter) => @notes[Int(shape)][Int(letter)]
+    :rest(shape) => @rests[Int(shape)]
+    :dot => @dot
+    :accidental(alteration) => @accidentals[Int(alteration)]
+    :octave(octave) => @octaves[octave]
+    :space => @space
+    :sectional_bar => @sectional_bar
+    :final_bar => @final_bar
+    :repeat => @repeat
+    :hyphen => @hyphen
+  }
+}
+
+pub fn Sign.may_begin_line(self) -> Bool {
+  self is :accidental(_) | :octave(_) | :note(_, _) | :rest(_)
+}
+
+pub fn Sign.may_end_line(self) -> Bool { self is not :accidental(_) | :octave(_) | :space }
+
+// Says whether `next` may come straight after this sign, on the same line.
+pub fn Sign.may_precede(self, next: Sign) -> Bool {
+  match self {
+    :accidental(_) => next is :octave(_) | :note(_, _)
+    :octave(_) => next is :note(_, _)
+    :note(_, _) | :rest(_) | :dot => next is not :repeat
+    :space => next.may_begin_line() or next is :repeat
+    :repeat => next is :space | :sectional_bar | :final_bar
+    :sectional_bar | :final_bar => next is :space
+    :hyphen => false
+  }
+}
+
+pub type BadTables =
+  | empty_sign(Sign)
+  // A reader could take the second sign, or the start of it, for the first.
+  | confusable_signs(Sign, Sign)
+
+// Fails unless a line's cells can only be split into signs in one way.
+pub fn SignTables.check(self) fails BadTables {
+  for sign in all_signs {
+    if @cells(sign).is_empty() { fail :empty_sign(sign) }
+  }
+
+  for sign in all_signs {
+    for other in all_signs {
+      if sign != other and @is_confusable(sign, other) { fail :confusable_signs(sign, other) }
+    }
+  }
+}
+
+// It's too much to ask that no sign begins another. In the standard tables a flat begins the final
+// bar, and the hyphen is the sign for octave 4. The next cell, or the end of the line, tells them
+// apart.
+fn SignTables.is_confusable(self, sign: Sign, other: Sign) -> Bool {
+  remainder = @cells(other).strip_prefix(@cells(sign)) else return false
+  if remainder.first() is some(cell) {
+    return all_signs.any(next => sign.may_precede(next) and @cells(next).first() == cell)
+  }
+
+  (sign.may_end_line() and other.may_end_line()) or (sign is not :hyphen and other is not :hyphen)
+}
