@@ -16,6 +16,29 @@ pub data Pitch { letter: Letter, alteration: Alteration, octave: Octave }
 // A key signature: its number of sharps, or minus its number of flats.
 pub type Key = Int where -7 <= it <= 7
 
+pub type Value =
+  | whole
+  | half
+  | quarter
+  | eighth
+  | sixteenth
+  | thirty_second
+  | sixty_fourth
+  | hundred_twenty_eighth
+
+// The most that printed music uses. With a limit, any note is sure to fit on a line.
+pub const max_dots = 4
+
+pub type Dots = u8 where it <= max_dots
+
+pub data Length { value: Value, dots: Dots = 0 }
+
+// A note, or a rest if it has no pitch. The id is the caller's own, and is only handed back.
+pub data Item { id: u64, pitch: Pitch?, length: Length }
+
+// A bar line. `sectional` is the thin double bar.
+pub type Bar = single | sectional | final
+
 pub const letters_per_octave = 7
 pub const position_count = 9 * letters_per_octave
 

@@ -1,9 +1,10 @@
 // The standard tables, and a short way to write music, for the other tests.
 
 import arrays
-import ./music { Alteration, Letter, Octave, Pitch }
+import ./music { Alteration, Item, Key, Length, Letter, Pitch, Value }
 import ./octaves { IntervalRules }
 import ./signs { Cell, SignTables }
+import ./style { Style }
 
 pub fn cells(ascii: Str) -> List<Cell> { copy ascii.bytes }
 
@@ -37,6 +38,10 @@ pub const standard_intervals = IntervalRules {
   seventh: :marked,
 }
 
+pub fn standard_style(width: Size = 40, key: Key = 0) -> Style {
+  Style { signs: standard_signs(), intervals: standard_intervals, key, width }
+}
+
 // Reads a pitch such as "c4", "f#5" or "bb3".
 pub fn pitch(name: Str) -> Pitch {
   letter = Letter.from_name(name[..1]) else panic("a pitch begins with its letter")
@@ -50,4 +55,18 @@ pub fn pitch(name: Str) -> Pitch {
   }
 
   Pitch { letter, alteration, octave: name[name.size - 1] - '0' }
+}
+
+// Reads a note or a rest, such as "f#4:8." or "r:2". With no value, it's a quarter.
+pub fn item(word: Str, id: u64 = 0) -> Item {
+  (name, written_length) = word.cut(':')
+  length = written_length else "4"
+  at = ["1", "2", "4", "8", "16", "32", "64", "128"].find(length.trim_chars("."))
+    else panic("not a value")
+
+  Item {
+    id,
+    pitch: if name == "r" { none } else { pitch(name) },
+    length: Length { value: Value.all[at], dots: u8(length.count(".")) },
+  }
 }

@@ -3,7 +3,7 @@
 
 must only panic explicitly
 
-import ./music { Alteration, Letter, Octave }
+import ./music { Alteration, Letter, Octave, Value }
 
 // One braille cell. Cells are only copied and compared, so they can be dot patterns, Braille ASCII
 // or an embosser's own codes.
@@ -11,6 +11,13 @@ pub type Cell = u8
 
 // Braille has one set of note and rest signs for each of these pairs of values.
 pub type Shape = whole_or_16th | half_or_32nd | quarter_or_64th | eighth_or_128th
+
+pub table shape_of(value: Value) -> Shape {
+  :whole or :sixteenth              => :whole_or_16th
+  :half or :thirty_second           => :half_or_32nd
+  :quarter or :sixty_fourth         => :quarter_or_64th
+  :eighth or :hundred_twenty_eighth => :eighth_or_128th
+}
 
 // The cells of each sign. A sign has one or more.
 pub data SignTables {
@@ -70,6 +77,9 @@ pub fn SignTables.cells(self, sign: Sign) -> [Cell] {
     :hyphen => @hyphen
   }
 }
+
+// Returns how many cells the signs take.
+pub fn SignTables.size_of(self, signs: [Sign]) -> Int { signs.sum(sign => @cells(sign).size) }
 
 pub fn Sign.may_begin_line(self) -> Bool {
   self is :accidental(_) | :octave(_) | :note(_, _) | :rest(_)

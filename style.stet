@@ -1,0 +1,68 @@
+// All that the caller chooses about how a melody is written.
+
+must only panic explicitly
+
+import ./music { Key, max_dots }
+import ./octaves { Interval, IntervalRules }
+import ./signs { BadTables, Sign, SignTables, all_signs }
+
+pub data Style {
+  signs: SignTables,
+  intervals: IntervalRules,
+  // The lines don't show the key, so put its signature in the piece's heading.
+  key: Key,
+  // The most cells that a line may have.
+  width: Size,
+}
+
+pub type BadStyle =
+  | bad_tables(BadTables)
+  // The rules can leave both of these unmarked, and they lead to the same letter.
+  | ambiguous_intervals(Interval, Interval)
+  // This is the least width that the tables allow.
+  | too_narrow(Int)
+
+BadStyle is Shown {
+  fn text(self) -> Text {
+    match self {
+      :bad_tables(:empty_sign(sign)) => "the sign {sign} has no cells"
+      :bad_tables(:confusable_signs(sign, other)) => "the sign {other} could be read as {sign}"
+      :ambiguous_intervals(interval, inversion) => {
+        "an unmarked {interval.name} could be read as a {inversion.name}"
+      }
+      :too_narrow(least) => "a line needs at least {least} cells with these signs"
+    }
+  }
+}
+
+// Fails unless any melody can be written in this style and read back.
+pub fn Style.check(self) fails BadStyle {
+  @signs.check() catch problem { fail BadStyle.bad_tables(problem) }
+
+  if @intervals.find_ambiguity() is some((interval, inversion)) {
+    fail :ambiguous_intervals(interval, inversion)
+  }
+
+  least = least_width(@signs)
+  if @width < least { fail :too_narrow(least) }
+}
+
+// Returns the room for the widest note or rest, with all its signs and whatever ends its line.
+fn least_width(tables: SignTables) -> Int {
+  note = widest(tables, sign => sign is :accidental(_))
+    + widest(tables, sign => sign is :octave(_))
+    + widest(tables, sign => sign is :note(_, _))
+
+  rest = widest(tables, sign => sign is :rest(_))
+  ending = widest(tables, sign => sign is :hyphen | :sectional_bar | :final_bar)
+  max(note, rest) + max_dots * tables.dot.size + ending
+}
+
+fn widest(tables: SignTables, is_wanted: pure fn(Sign) -> Bool) -> Size {
+  var most: Size = 0
+  for sign in all_signs {
+    if is_wanted(sign) { most = max(most, tables.cells(sign).size) }
+  }
+
+  most
+}
