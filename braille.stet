@@ -1,1 +1,79 @@
 // Turns a stream of melody notes into lines of braille music.
+
+must only panic explicitly
+
+import ./music { Bar, Item, Length, Pitch }
+import ./scribe { Line, Scribe }
+import ./style { BadStyle, Style }
+
+// Writes one melody. Each call returns the lines that it finished, which is often none, since a
+// measure isn't placed until its size is known.
+pub type Writer { scribe: Scribe, waiting: List<Item> = [] }
+
+// Braille can't show a measure with nothing in it. Push a rest, or leave out the bar line.
+pub type EmptyMeasure {}
+
+EmptyMeasure is Shown {
+  fn text(self) -> Text { "a bar line has to come after a note or a rest" }
+}
+
+// Refuses a style in which some melody couldn't be written, or couldn't be read back.
+export fn Writer.new(take style: Style) -> Writer fails BadStyle {
+  Writer { scribe: Scribe(style) }
+}
+
+// `id` comes back in the note's link.
+export fn Writer.push_note(edit self, id: u64, pitch: Pitch, length: Length) -> List<Line> {
+  @push(Item { id, pitch, length })
+}
+
+// `id` comes back in the rest's link.
+export fn Writer.push_rest(edit self, id: u64, length: Length) -> List<Line> {
+  @push(Item { id, pitch: none, length })
+}
+
+// Ends a measure. If that fails, nothing has changed.
+export fn Writer.push_bar(edit self, bar: Bar) -> List<Line> fails EmptyMeasure {
+  if @waiting.is_empty() { fail EmptyMeasure {} }
+  write_measure(edit @scribe, @waiting, bar)
+  @waiting.clear()
+  @scribe.take_lines()
+}
+
+// Returns the remaining lines. A measure that's still open ends as if at a single bar line.
+export fn Writer.finish(take self) -> List<Line> {
+  Writer { scribe: unfinished, waiting } = take self
+  var scribe = unfinished
+  if not waiting.is_empty() { write_measure(edit scribe, waiting, :single) }
+  scribe.end_line()
+  scribe.take_lines()
+}
+
+fn Writer.push(edit self, item: Item) -> List<Line> {
+  // Each item takes a cell or more, so now the measure can't fit on a line. Writing what there is
+  // of it keeps lines coming from a melody that has no bar lines.
+  if @waiting.size >= @scribe.style.width {
+    if not @scribe.is_in_measure() { @scribe.end_line() }
+    for earlier in @waiting { @scribe.write(earlier, none) }
+    @waiting.clear()
+  }
+
+  @waiting.push(item)
+  @scribe.take_lines()
+}
+
+// Writes a measure, or the rest of one. It starts a new line if it doesn't fit on this one, and is
+// divided only if it doesn't fit there either.
+fn write_measure(edit scribe: Scribe, items: [Item], bar: Bar) {
+  require not items.is_empty()
+
+  if not scribe.is_in_measure() {
+    if scribe.try_whole(items, bar) { return }
+    scribe.end_line()
+  }
+
+  if scribe.try_whole(items, bar) { return }
+  for at, item in items {
+    scribe.write(item, if at == items.size - 1 { bar } else { none })
+  }
+}

@@ -32,3 +32,15 @@ pub fn Context.record(edit self, style: Style, item: Item) {
     @accidentals.record(style.key, pitch)
   }
 }
+
+// Says whether the items, one after another, take no more than `room` cells.
+pub fn Context.fits(self, style: Style, items: [Item], room: Int) -> Bool {
+  var context = self, left = room
+  for item in items {
+    if left < 0 { return false }
+    left -= style.signs.size_of(context.signs_for(style, item))
+    context.record(style, item)
+  }
+
+  left >= 0
+}

@@ -1,7 +1,7 @@
 // The standard tables, and a short way to write music, for the other tests.
 
 import arrays
-import ./music { Alteration, Item, Key, Length, Letter, Pitch, Value }
+import ./music { Alteration, Bar, Item, Key, Length, Letter, Pitch, Value }
 import ./octaves { IntervalRules }
 import ./signs { Cell, SignTables }
 import ./style { Style }
@@ -69,4 +69,12 @@ pub fn item(word: Str, id: u64 = 0) -> Item {
     pitch: if name == "r" { none } else { pitch(name) },
     length: Length { value: Value.all[at], dots: u8(length.count(".")) },
   }
+}
+
+// Reads "|", "||" or "|]".
+pub table bar(word: Str) -> Bar? {
+  "|"  => some(:single)
+  "||" => some(:sectional)
+  "|]" => some(:final)
+  else => none
 }

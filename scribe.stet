@@ -41,6 +41,17 @@ pub fn Scribe.write(edit self, item: Item, bar: Bar?) {
   if bar is some(kind) { @draft.end_measure(@style.signs, kind) }
 }
 
+// Writes the items and their bar line if they all fit on this line, and otherwise returns false.
+pub fn Scribe.try_whole(edit self, items: [Item], bar: Bar) -> Bool {
+  require not items.is_empty()
+
+  room = @draft.room(@style) - bar_size(@style.signs, bar)
+  if not @draft.context.fits(@style, items, room) { return false }
+  for item in items { @draft.write(@style, item) }
+  @draft.end_measure(@style.signs, bar)
+  true
+}
+
 // Finishes the line, unless it's empty. If that's inside a measure, it ends with a hyphen.
 pub fn Scribe.end_line(edit self) {
   if @draft.cells.is_empty() { return }

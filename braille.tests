@@ -1,0 +1,68 @@
+import ./samples { bar, cells, item, pitch, standard_style }
+
+const quarter = Length { value: :quarter }
+
+// Each item's id is the position of its word.
+fn lines_of(melody: Str, style: Style = standard_style()) -> List<Line> {
+  var writer = Writer(style), lines = List<Line>()
+  for at, word in melody.words().list() {
+    if bar(word) is some(kind) {
+      lines += writer.push_bar(kind)
+    } else {
+      lines += writer.push(item(word, u64(at)))
+    }
+  }
+
+  lines + writer.finish()
+}
+
+fn braille(melody: Str, style: Style = standard_style()) -> List<Text> {
+  lines_of(melody, style).map(line => line.cells.utf8_lossy())
+}
+
+test "a tune is written as a transcriber would" {
+  ode = "f#4 f#4 g4 a4 | a4 g4 f#4 e4 | d4 d4 e4 f#4 | f#4:4. e4:8 e4:2 |]"
+  expect braille(ode, standard_style(key: 2)) == [`"]]\[ [\]$ ::$] ]'FP<K`]
+}
+
+test "an empty melody has no lines" { expect braille("") == [] }
+
+test "a measure that doesn't fit moves to the next line, where it gets an octave sign" {
+  expect braille("c4 d4 e4 f4 | g4 a4 b4 c5 | d5 c5 |", standard_style(12)) == [`"?:$] \[W?`, `.:?`]
+  expect braille("c4 d4 e4 f4 | g4 a4 b4 c5 | d5 c5 |", standard_style(13)) == [`"?:$] \[W? :?`]
+}
+
+test "a line that begins with rests has an octave sign on its first note" {
+  expect braille("{"c4 ".repeat(11)} | r:1 | r d4", standard_style(12)) == [`"???????????`, `M V":`]
+}
+
+test "a measure that's too long for a line starts a new one, and is divided" {
+  for count in [12, 13, 18] {
+    expect braille("c4 | {"d4 ".repeat(count)} | e4", standard_style(12))
+      == [`"?`, `"::::::::::"`, `"` + ":".repeat(count - 10) + " $"]
+  }
+}
+
+test "a measure that fits isn't divided for want of room for a hyphen" {
+  var style = standard_style(13)
+  style.signs.hyphen = cells("---")
+  expect braille("c4 ".repeat(12), style) == [`"????????????`]
+}
+
+test "lines come back as the melody goes on, even with no bar lines" {
+  var writer = Writer(standard_style(12)), returned = 0
+  for id in 0..1000 {
+    returned += writer.push_note(u64(id), pitch("c4"), quarter).sum(line => line.links.size)
+    expect id - returned <= 2 * 12
+  }
+}
+
+test "a bar line with nothing before it is refused, and changes nothing" {
+  var writer = Writer(standard_style())
+  expect writer.push_bar(:single) fails EmptyMeasure {}
+  expect writer.push_rest(7, quarter) == [] and writer.push_bar(:single) == []
+  expect writer.push_bar(:final) fails EmptyMeasure {}
+  expect writer.finish().map(line => line.cells) == [cells("V")]
+}
+
+test "a bad style is refused" { expect Writer(standard_style(11)) fails :too_narrow(12) }
