@@ -1,0 +1,53 @@
+//! A small text notation, which stands in for the service's score import.
+use stet_braille::{Alteration, Bar, Length, Letter, Pitch, Value};
+
+pub enum Event {
+    Note(Pitch, Length),
+    Rest(Length),
+    Bar(Bar),
+}
+
+/// Reads a note such as `f#4:8.`, a rest such as `r:2`, or one of `|`, `||` and `|]`. A note or a
+/// rest with no value is a quarter.
+pub fn parse_event(word: &str) -> Option<Event> {
+    Some(match word.split_once(':').unwrap_or((word, "4")) {
+        _ if word == "|" => Event::Bar(Bar::Single),
+        _ if word == "||" => Event::Bar(Bar::Sectional),
+        _ if word == "|]" => Event::Bar(Bar::Final),
+        ("r", length) => Event::Rest(parse_length(length)?),
+        (pitch, length) => Event::Note(parse_pitch(pitch)?, parse_length(length)?),
+    })
+}
+
+fn parse_pitch(name: &str) -> Option<Pitch> {
+    use Letter::*;
+    let [letter, alteration @ .., octave @ b'0'..=b'9'] = name.as_bytes() else {
+        return None;
+    };
+    let letter = [C, D, E, F, G, A, B][b"cdefgab".iter().position(|each| each == letter)?];
+    let alteration = match alteration {
+        b"bb" => Alteration::DoubleFlat,
+        b"b" => Alteration::Flat,
+        b"" => Alteration::Natural,
+        b"#" => Alteration::Sharp,
+        b"##" => Alteration::DoubleSharp,
+        _ => return None,
+    };
+    Some(Pitch { letter, alteration, octave: octave - b'0' })
+}
+
+fn parse_length(text: &str) -> Option<Length> {
+    let number = text.trim_end_matches('.');
+    let value = match number {
+        "1" => Value::Whole,
+        "2" => Value::Half,
+        "4" => Value::Quarter,
+        "8" => Value::Eighth,
+        "16" => Value::Sixteenth,
+        "32" => Value::ThirtySecond,
+        "64" => Value::SixtyFourth,
+        "128" => Value::HundredTwentyEighth,
+        _ => return None,
+    };
+    Some(Length { value, dots: u8::try_from(text.len() - number.len()).ok()? })
+}

@@ -1,0 +1,39 @@
+use std::io::Write;
+use std::process::{Command, Stdio};
+
+/// Returns what the command printed, or its complaint if it failed.
+fn run(args: &[&str], melody: &str) -> Result<String, String> {
+    let mut child = Command::new(env!("CARGO_BIN_EXE_transcribe"))
+        .args(args)
+        .stdin(Stdio::piped())
+        .stdout(Stdio::piped())
+        .stderr(Stdio::piped())
+        .spawn()
+        .unwrap();
+    child.stdin.take().unwrap().write_all(melody.as_bytes()).unwrap();
+    let output = child.wait_with_output().unwrap();
+    match output.status.success() {
+        true => Ok(String::from_utf8(output.stdout).unwrap()),
+        false => Err(String::from_utf8(output.stderr).unwrap()),
+    }
+}
+
+#[test]
+fn a_tune_is_printed_under_its_key_signature() {
+    let ode = "f#4 f#4 g4 a4 | a4 g4 f#4 e4 | d4 d4 e4 f#4 | f#4:4. e4:8 e4:2 |]";
+    let expected = "⠩⠩\n⠐⠻⠻⠳⠪⠀⠪⠳⠻⠫  words 1-9\n⠐⠱⠱⠫⠻⠀⠻⠄⠋⠏⠣⠅  words 11-18\n";
+    assert_eq!(run(&["2", "12"], ode).unwrap(), expected);
+    assert_eq!(run(&["-4", "12"], "ab4").unwrap(), "⠼⠙⠣\n⠐⠪  words 1-1\n");
+}
+
+#[test]
+fn a_bad_word_is_named() {
+    assert_eq!(
+        run(&["0", "40"], "c4 h4").unwrap_err(),
+        "transcribe: word 2 (h4): not a note, a rest or a bar line\n"
+    );
+    assert_eq!(
+        run(&["0", "40"], "c4 | |").unwrap_err(),
+        "transcribe: word 3 (|): a bar line has to come after a note or a rest\n"
+    );
+}

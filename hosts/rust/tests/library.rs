@@ -1,0 +1,44 @@
+use stet_braille::*;
+use transcribe::tables::standard_style;
+use transcribe::transcribe;
+
+const MIDDLE_C: Pitch = Pitch { letter: Letter::C, alteration: Alteration::Natural, octave: 4 };
+const QUARTER: Length = Length { value: Value::Quarter, dots: 0 };
+
+#[test]
+fn links_lead_from_cells_to_source_notes() {
+    let lines = transcribe(&standard_style(0, 40), "c4 | bb4:2. r |]").unwrap();
+    assert_eq!(lines.len(), 1);
+    assert_eq!(lines[0].cells, b"\"? <\"T'V<K");
+    let links: Vec<_> = lines[0].links.iter().map(|l| (l.item.id, l.start..l.end)).collect();
+    assert_eq!(links, [(1, 0..2), (3, 3..7), (4, 7..8)]);
+}
+
+#[test]
+fn the_callers_rules_decide_the_octave_signs() {
+    let mut style = standard_style(0, 40);
+    assert_eq!(transcribe(&style, "a4 c5 g5").unwrap()[0].cells, b"\"[?\\");
+    style.intervals.third = Marking::AcrossOctaves;
+    style.intervals.fifth = Marking::Marked;
+    assert_eq!(transcribe(&style, "a4 c5 g5").unwrap()[0].cells, b"\"[.?.\\");
+}
+
+#[test]
+fn a_bad_style_is_refused_with_its_reason() {
+    let mut style = standard_style(0, 11);
+    assert!(matches!(Writer::new(&style), Err(stet::Error::Failed(BadStyle::TooNarrow(12)))));
+    style.signs.repeat = style.signs.dot.clone();
+    let problem = Writer::new(&style).unwrap_err();
+    assert_eq!(problem.to_string(), "the sign repeat could be read as dot");
+    assert!(matches!(Writer::new(&standard_style(8, 40)), Err(stet::Error::Call(_))));
+}
+
+#[test]
+fn a_refused_push_leaves_the_writer_as_it_was() {
+    let mut writer = Writer::new(&standard_style(0, 40)).unwrap();
+    assert!(matches!(writer.push_bar(Bar::Single), Err(stet::Error::Failed(EmptyMeasure { .. }))));
+    writer.push_note(1, &MIDDLE_C, &QUARTER).unwrap();
+    assert!(writer.push_note(2, &Pitch { octave: 9, ..MIDDLE_C }, &QUARTER).is_err());
+    assert!(writer.push_rest(3, &Length { dots: 5, ..QUARTER }).is_err());
+    assert_eq!(writer.finish().unwrap()[0].cells, b"\"?");
+}
