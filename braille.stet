@@ -68,7 +68,7 @@ fn write_measure(edit scribe: Scribe, items: [Item], bar: Bar) {
   require not items.is_empty()
 
   if not scribe.is_in_measure() {
-    if scribe.try_whole(items, bar) { return }
+    if scribe.try_repeat(items, bar) or scribe.try_whole(items, bar) { return }
     scribe.end_line()
   }
 

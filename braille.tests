@@ -49,6 +49,35 @@ test "a measure that fits isn't divided for want of room for a hyphen" {
   expect braille("c4 ".repeat(12), style) == [`"????????????`]
 }
 
+test "each measure that's the same as the one before is a repeat sign" {
+  expect braille("c4 e4 g4 | c4 e4 g4 | c4 e4 g4 | a4 g4 | a4 g4 |]") == [`"?$\ 7 7 [\ 7<K`]
+  expect braille("f#4 r | f#4 r | f4 r") == [`%"]V 7 ]V`]
+}
+
+test "every item of a repeated measure links to the sign" {
+  expect lines_of("c4 r | c4 r")[0].links[2..] == [
+    scribe.Link { item: item("c4", 3), start: 4, end: 5 },
+    scribe.Link { item: item("r", 4), start: 4, end: 5 },
+  ]
+}
+
+test "a measure that only looks the same isn't abbreviated" {
+  expect braille("c4 d4 | c5 d5") == [`"?: .?:`]
+  expect braille("c4:1 d4 | c4:16 d4") == [`"Y: Y:`]
+  expect braille("c4 d4 | c4 d4 d4 | c4 d4") == [`"?: ?:: ?:`]
+}
+
+test "rests, and a measure of one cell, are written out" {
+  expect braille("r:2 r | r:2 r | c4:1 | c4:1") == [`UV UV "Y Y`]
+}
+
+test "a repeat sign doesn't refer to another line or another section" {
+  expect braille("c4 d4 e4 | ".repeat(7), standard_style(12)) == [`"?:$ 7 7 7 7`, `"?:$ 7`]
+  expect braille("c4 d4 || c4 d4") == [`"?:<K' "?:`]
+  expect braille("{"c4 ".repeat(10)} d4 e4 | d4 e4", standard_style(12))
+    == [`"??????????"`, `":$ :$`]
+}
+
 test "lines come back as the melody goes on, even with no bar lines" {
   var writer = Writer(standard_style(12)), returned = 0
   for id in 0..1000 {

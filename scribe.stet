@@ -9,7 +9,8 @@ import ./music { Bar, Item }
 import ./signs { Cell, Sign, SignTables }
 import ./style { BadStyle, Style }
 
-// A note or a rest, and where it is in its line. `cells[start..end]` has all of its signs.
+// A note or a rest, and where it is in its line. `cells[start..end]` has all of its signs. In a
+// measure that was abbreviated, that's the repeat sign.
 pub data Link { item: Item, start: Size, end: Size }
 
 // A finished line, with a link for each of its notes and rests, in order.
@@ -22,6 +23,9 @@ type Draft {
   context: Context = Context {},
   // True between an item and the bar line that ends its measure.
   is_in_measure: Bool = false,
+  // The first link of the latest measure. It's none if a repeat sign can't refer to that measure,
+  // because it began on an earlier line or ended a section.
+  measure_start: Size? = none,
 }
 
 pub type Scribe { pub readonly style: Style, draft: Draft = Draft {}, finished: List<Line> = [] }
@@ -52,6 +56,21 @@ pub fn Scribe.try_whole(edit self, items: [Item], bar: Bar) -> Bool {
   true
 }
 
+// Writes a measure as the repeat sign if that's allowed and fits, and otherwise returns false.
+pub fn Scribe.try_repeat(edit self, items: [Item], bar: Bar) -> Bool {
+  size = @style.signs.repeat.size
+  if not @draft.is_repeated_by(items) { return false }
+  if size + bar_size(@style.signs, bar) > @draft.room(@style) { return false }
+
+  // Rests are always written out, and so is a measure that the sign wouldn't shorten.
+  if items.all(item => item.pitch is none) { return false }
+  if @draft.context.fits(@style, items, size) { return false }
+
+  @draft.write_repeat(@style.signs, items)
+  @draft.end_measure(@style.signs, bar)
+  true
+}
+
 // Finishes the line, unless it's empty. If that's inside a measure, it ends with a hyphen.
 pub fn Scribe.end_line(edit self) {
   if @draft.cells.is_empty() { return }
@@ -74,19 +93,46 @@ fn Draft.room(self, style: Style) -> Int {
 
 fn Draft.needs_space(self) -> Bool { not @is_in_measure and not @cells.is_empty() }
 
+fn Draft.is_repeated_by(self, items: [Item]) -> Bool {
+  start = @measure_start else return false
+  if @is_in_measure or @links.size - start != items.size { return false }
+  for at, item in items {
+    earlier = @links[start + at].item
+    if item.pitch != earlier.pitch or item.length != earlier.length { return false }
+  }
+
+  true
+}
+
+fn Draft.begin_measure(edit self, tables: SignTables) {
+  if @needs_space() { @put(tables, :space) }
+  @measure_start = @links.size
+  @is_in_measure = true
+}
+
 fn Draft.write(edit self, style: Style, item: Item) {
-  if @needs_space() { @put(style.signs, :space) }
+  if not @is_in_measure { @begin_measure(style.signs) }
   start = @cells.size
   for sign in @context.signs_for(style, item) { @put(style.signs, sign) }
   @links.push(Link { item, start, end: @cells.size })
   @context.record(style, item)
-  @is_in_measure = true
+}
+
+// The measure ends on the same note as the one before, so the context needs no change.
+fn Draft.write_repeat(edit self, tables: SignTables, items: [Item]) {
+  @begin_measure(tables)
+  start = @cells.size
+  @put(tables, :repeat)
+  for item in items { @links.push(Link { item, start, end: @cells.size }) }
 }
 
 fn Draft.end_measure(edit self, tables: SignTables, bar: Bar) {
   if sign_of(bar) is some(sign) {
     @put(tables, sign)
-    @context.previous = none  // A reader may start at any section.
+
+    // A reader may start at any section.
+    @context.previous = none
+    @measure_start = none
   }
 
   @context.accidentals = Accidentals {}
@@ -97,6 +143,7 @@ fn Draft.end_measure(edit self, tables: SignTables, bar: Bar) {
 fn Draft.end_line(edit self, tables: SignTables) -> Line {
   if @is_in_measure { @put(tables, :hyphen) }
   @context = Context { previous: none, accidentals: @context.accidentals.on_next_line() }
+  @measure_start = none
   Line { cells: replace(edit @cells, []), links: replace(edit @links, []) }
 }
 
