@@ -9,6 +9,7 @@ import ./style { BadStyle, Style }
 // Writes one melody. Each call returns the lines that it finished, which is often none, since a
 // measure isn't placed until its size is known.
 pub type Writer { scribe: Scribe, waiting: List<Item> = [] }
+  claim every method { @scribe.style == old @scribe.style }
 
 // Braille can't show a measure with nothing in it. Push a rest, or leave out the bar line.
 pub type EmptyMeasure {}
@@ -19,21 +20,33 @@ EmptyMeasure is Shown {
 
 // Refuses a style in which some melody couldn't be written, or couldn't be read back.
 export fn Writer.new(take style: Style) -> Writer fails BadStyle {
+  claim if succeeds { result.scribe.style == style }
+
   Writer { scribe: Scribe(style) }
 }
 
 // `id` comes back in the note's link.
 export fn Writer.push_note(edit self, id: u64, pitch: Pitch, length: Length) -> List<Line> {
+  claim every line in result { line.cells.size <= @scribe.style.width }
+
   @push(Item { id, pitch, length })
 }
 
 // `id` comes back in the rest's link.
 export fn Writer.push_rest(edit self, id: u64, length: Length) -> List<Line> {
+  claim every line in result { line.cells.size <= @scribe.style.width }
+
   @push(Item { id, pitch: none, length })
 }
 
 // Ends a measure. If that fails, nothing has changed.
 export fn Writer.push_bar(edit self, bar: Bar) -> List<Line> fails EmptyMeasure {
+  claim fails == (old @waiting).is_empty()
+  claim if fails { identical(self, old self) }
+  claim if succeeds {
+    every line in result { line.cells.size <= @scribe.style.width }
+  }
+
   if @waiting.is_empty() { fail EmptyMeasure {} }
   write_measure(edit @scribe, @waiting, bar)
   @waiting.clear()
@@ -42,6 +55,8 @@ export fn Writer.push_bar(edit self, bar: Bar) -> List<Line> fails EmptyMeasure 
 
 // Returns the remaining lines. A measure that's still open ends as if at a single bar line.
 export fn Writer.finish(take self) -> List<Line> {
+  claim every line in result { line.cells.size <= (old @scribe).style.width }
+
   Writer { scribe: unfinished, waiting } = take self
   var scribe = unfinished
   if not waiting.is_empty() { write_measure(edit scribe, waiting, :single) }

@@ -3,7 +3,7 @@
 must only panic explicitly
 
 import ./accidentals { Accidentals }
-import ./music { Item, Pitch }
+import ./music { Item, Pitch, max_dots }
 import ./signs { Sign, shape_of }
 import ./style { Style }
 
@@ -11,6 +11,8 @@ import ./style { Style }
 pub data Context { previous: Pitch? = none, accidentals: Accidentals = Accidentals {} }
 
 pub fn Context.signs_for(self, style: Style, item: Item) -> List<Sign> {
+  claim 1 <= result.size <= 3 + max_dots
+
   shape = shape_of(item.length.value)
   var signs = List<Sign>()
   if item.pitch is some(pitch) {
@@ -25,21 +27,49 @@ pub fn Context.signs_for(self, style: Style, item: Item) -> List<Sign> {
   signs
 }
 
-// Notes that the item has been written.
-pub fn Context.record(edit self, style: Style, item: Item) {
-  if item.pitch is some(pitch) {
-    @previous = pitch
-    @accidentals.record(style.key, pitch)
+// Returns how many cells the item takes.
+pub fn Context.size_of(self, style: Style, item: Item) -> Int {
+  claim result == style.signs.spelled(@signs_for(style, item)).size
+  claim if style.holds_any_item() { style.has_room_for(result) }
+
+  signs = @signs_for(style, item)
+  var size = 0
+  for at, sign in signs {
+    invariant size == style.signs.spelled(signs[..at]).size
+
+    size += style.signs.cells(sign).size
   }
+
+  size
 }
 
-// Says whether the items, one after another, take no more than `room` cells.
+// Returns what the reader remembers once the item has been written.
+pub fn Context.after(self, style: Style, item: Item) -> Context {
+  pitch = item.pitch else return self
+  var accidentals = @accidentals
+  accidentals.record(style.key, pitch)
+  Context { previous: pitch, accidentals }
+}
+
+// How many cells the items take, one after another.
+pub spec fn Context.span(self, style: Style, items: [Item]) -> Int {
+  claim result >= 0
+
+  first = items.first() else return 0
+  @size_of(style, first) + @after(style, first).span(style, items[1..])
+}
+
+// Says whether the items take no more than `room` cells.
 pub fn Context.fits(self, style: Style, items: [Item], room: Int) -> Bool {
+  claim result == (@span(style, items) <= room)
+
   var context = self, left = room
-  for item in items {
+  for at, item in items {
+    invariant left - context.span(style, items[at..]) == room - @span(style, items)
+
     if left < 0 { return false }
-    left -= style.signs.size_of(context.signs_for(style, item))
-    context.record(style, item)
+    left -= context.size_of(style, item)
+    context = context.after(style, item)
   }
 
   left >= 0

@@ -9,7 +9,7 @@ fn written(melody: Str) -> Text {
       text.add(style.signs.cells(sign).utf8_lossy())
     }
 
-    context.record(style, item(word))
+    context = context.after(style, item(word))
     text.add(" ")
   }
 

@@ -29,6 +29,13 @@ type Draft {
 }
 
 pub type Scribe { pub readonly style: Style, draft: Draft = Draft {}, finished: List<Line> = [] }
+  claim @style.holds_any_item()
+  claim every line in @finished { line.cells.size <= @style.width }
+
+  // There's always room to end the line.
+  claim @draft.cells.size + (if @draft.is_in_measure { @style.signs.hyphen.size } else { 0 })
+    <= @style.width
+  claim every method { @style == old @style }
 
 pub fn Scribe.new(take style: Style) -> Scribe fails BadStyle {
   style.check()
@@ -51,7 +58,14 @@ pub fn Scribe.try_whole(edit self, items: [Item], bar: Bar) -> Bool {
 
   room = @draft.room(@style) - bar_size(@style.signs, bar)
   if not @draft.context.fits(@style, items, room) { return false }
-  for item in items { @draft.write(@style, item) }
+  for at, item in items {
+    invariant @draft.context.span(@style, items[at..]) + bar_size(@style.signs, bar)
+      <= @draft.room(@style)
+    invariant at == 0 or @draft.is_in_measure
+
+    @draft.write(@style, item)
+  }
+
   @draft.end_measure(@style.signs, bar)
   true
 }
@@ -78,12 +92,15 @@ pub fn Scribe.end_line(edit self) {
 }
 
 // Hands over the lines that have been finished since the last call.
-pub fn Scribe.take_lines(edit self) -> List<Line> { replace(edit @finished, []) }
+pub fn Scribe.take_lines(edit self) -> List<Line> {
+  claim every line in result { line.cells.size <= @style.width }
+
+  replace(edit @finished, [])
+}
 
 fn Draft.has_room_for(self, style: Style, item: Item, bar: Bar?) -> Bool {
-  size = style.signs.size_of(@context.signs_for(style, item))
   ending = if bar is some(kind) { bar_size(style.signs, kind) } else { style.signs.hyphen.size }
-  size + ending <= @room(style)
+  @context.size_of(style, item) + ending <= @room(style)
 }
 
 // Returns how many cells are left for the next item.
@@ -111,11 +128,20 @@ fn Draft.begin_measure(edit self, tables: SignTables) {
 }
 
 fn Draft.write(edit self, style: Style, item: Item) {
+  claim @room(style) == (old self).room(style) - (old @context).size_of(style, item)
+  claim @context == (old @context).after(style, item) and @is_in_measure
+
   if not @is_in_measure { @begin_measure(style.signs) }
   start = @cells.size
-  for sign in @context.signs_for(style, item) { @put(style.signs, sign) }
+  signs = @context.signs_for(style, item)
+  for at, sign in signs {
+    invariant @cells.size == start + style.signs.spelled(signs[..at]).size
+
+    @put(style.signs, sign)
+  }
+
   @links.push(Link { item, start, end: @cells.size })
-  @context.record(style, item)
+  @context = @context.after(style, item)
 }
 
 // The measure ends on the same note as the one before, so the context needs no change.

@@ -78,8 +78,15 @@ pub fn SignTables.cells(self, sign: Sign) -> [Cell] {
   }
 }
 
-// Returns how many cells the signs take.
-pub fn SignTables.size_of(self, signs: [Sign]) -> Int { signs.sum(sign => @cells(sign).size) }
+// The cells of the signs, one after another.
+pub spec fn SignTables.spelled(self, signs: [Sign]) -> [Cell] {
+  last = signs.last() else return []
+  @spelled(signs[..signs.size - 1]) + @cells(last)
+}
+
+pub proof fn all_signs_are_listed() {
+  claim every sign: Sign { all_signs.has(sign) }
+}
 
 pub fn Sign.may_begin_line(self) -> Bool {
   self is :accidental(_) | :octave(_) | :note(_, _) | :rest(_)

@@ -2,9 +2,9 @@
 
 must only panic explicitly
 
-import ./music { Key, max_dots }
+import ./music { Alteration, Key, Letter, Octave, max_dots }
 import ./octaves { Interval, IntervalRules }
-import ./signs { BadTables, Sign, SignTables, all_signs }
+import ./signs { BadTables, Shape, Sign, SignTables, all_signs, all_signs_are_listed }
 
 pub data Style {
   signs: SignTables,
@@ -35,8 +35,30 @@ BadStyle is Shown {
   }
 }
 
+// An item of this size fits on a line by itself, however that line ends.
+pub spec fn Style.has_room_for(self, size: Int) -> Bool {
+  size + max(@signs.hyphen.size, max(@signs.sectional_bar.size, @signs.final_bar.size)) <= @width
+}
+
+pub spec fn Style.holds_any_item(self) -> Bool {
+  dots = max_dots * @signs.dot.size
+  every shape: Shape {
+    @has_room_for(@signs.cells(:rest(shape)).size + dots)
+      and every alteration: Alteration, octave: Octave, letter: Letter {
+        @has_room_for(
+          @signs.cells(:accidental(alteration)).size
+            + @signs.cells(:octave(octave)).size
+            + @signs.cells(:note(shape, letter)).size
+            + dots
+        )
+      }
+  }
+}
+
 // Fails unless any melody can be written in this style and read back.
 pub fn Style.check(self) fails BadStyle {
+  claim if succeeds { @holds_any_item() }
+
   @signs.check() catch problem { fail BadStyle.bad_tables(problem) }
 
   if @intervals.find_ambiguity() is some((interval, inversion)) {
@@ -59,8 +81,17 @@ fn least_width(tables: SignTables) -> Int {
 }
 
 fn widest(tables: SignTables, is_wanted: pure fn(Sign) -> Bool) -> Size {
+  claim every sign: Sign {
+    if is_wanted(sign) { tables.cells(sign).size <= result }
+  }
+
+  proof all_signs_are_listed()
   var most: Size = 0
-  for sign in all_signs {
+  for at, sign in all_signs {
+    invariant every done in all_signs[..at] {
+      if is_wanted(done) { tables.cells(done).size <= most }
+    }
+
     if is_wanted(sign) { most = max(most, tables.cells(sign).size) }
   }
 
