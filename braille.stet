@@ -3,7 +3,7 @@
 must only panic explicitly
 
 import ./music { Bar, Item, Length, Pitch }
-import ./scribe { Line, Scribe }
+import ./scribe { Line, Scribe, linked_items }
 import ./style { BadStyle, Style }
 
 // Writes one melody. Each call returns the lines that it finished, which is often none, since a
@@ -18,9 +18,12 @@ EmptyMeasure is Shown {
   fn text(self) -> Text { "a bar line has to come after a note or a rest" }
 }
 
+// The items that have been pushed, and haven't come back yet.
+spec fn Writer.held(self) -> [Item] { @scribe.held() + @waiting }
+
 // Refuses a style in which some melody couldn't be written, or couldn't be read back.
 export fn Writer.new(take style: Style) -> Writer fails BadStyle {
-  claim if succeeds { result.scribe.style == style }
+  claim if succeeds { result.scribe.style == style and result.held() == [] }
 
   Writer { scribe: Scribe(style) }
 }
@@ -28,6 +31,7 @@ export fn Writer.new(take style: Style) -> Writer fails BadStyle {
 // `id` comes back in the note's link.
 export fn Writer.push_note(edit self, id: u64, pitch: Pitch, length: Length) -> List<Line> {
   claim every line in result { line.cells.size <= @scribe.style.width }
+  claim linked_items(result) + @held() == (old self).held() + [Item { id, pitch, length }]
 
   @push(Item { id, pitch, length })
 }
@@ -35,6 +39,7 @@ export fn Writer.push_note(edit self, id: u64, pitch: Pitch, length: Length) -> 
 // `id` comes back in the rest's link.
 export fn Writer.push_rest(edit self, id: u64, length: Length) -> List<Line> {
   claim every line in result { line.cells.size <= @scribe.style.width }
+  claim linked_items(result) + @held() == (old self).held() + [Item { id, pitch: none, length }]
 
   @push(Item { id, pitch: none, length })
 }
@@ -47,6 +52,8 @@ export fn Writer.push_bar(edit self, bar: Bar) -> List<Line> fails EmptyMeasure 
     every line in result { line.cells.size <= @scribe.style.width }
   }
 
+  claim if succeeds { linked_items(result) + @held() == (old self).held() }
+
   if @waiting.is_empty() { fail EmptyMeasure {} }
   write_measure(edit @scribe, @waiting, bar)
   @waiting.clear()
@@ -56,6 +63,7 @@ export fn Writer.push_bar(edit self, bar: Bar) -> List<Line> fails EmptyMeasure 
 // Returns the remaining lines. A measure that's still open ends as if at a single bar line.
 export fn Writer.finish(take self) -> List<Line> {
   claim every line in result { line.cells.size <= (old @scribe).style.width }
+  claim linked_items(result) == (old self).held()
 
   Writer { scribe: unfinished, waiting } = take self
   var scribe = unfinished
@@ -65,11 +73,18 @@ export fn Writer.finish(take self) -> List<Line> {
 }
 
 fn Writer.push(edit self, item: Item) -> List<Line> {
+  claim linked_items(result) + @held() == (old self).held() + [item]
+
   // Each item takes a cell or more, so now the measure can't fit on a line. Writing what there is
   // of it keeps lines coming from a melody that has no bar lines.
   if @waiting.size >= @scribe.style.width {
     if not @scribe.is_in_measure() { @scribe.end_line() }
-    for earlier in @waiting { @scribe.write(earlier, none) }
+    for at, earlier in @waiting {
+      invariant @scribe.held() == (old @scribe).held() + @waiting[..at]
+
+      @scribe.write(earlier, none)
+    }
+
     @waiting.clear()
   }
 
@@ -81,6 +96,7 @@ fn Writer.push(edit self, item: Item) -> List<Line> {
 // divided only if it doesn't fit there either.
 fn write_measure(edit scribe: Scribe, items: [Item], bar: Bar) {
   require not items.is_empty()
+  claim scribe.held() == (old scribe).held() + items
 
   if not scribe.is_in_measure() {
     if scribe.try_repeat(items, bar) or scribe.try_whole(items, bar) { return }
@@ -89,6 +105,8 @@ fn write_measure(edit scribe: Scribe, items: [Item], bar: Bar) {
 
   if scribe.try_whole(items, bar) { return }
   for at, item in items {
+    invariant scribe.held() == (old scribe).held() + items[..at]
+
     scribe.write(item, if at == items.size - 1 { bar } else { none })
   }
 }

@@ -16,6 +16,10 @@ pub data Link { item: Item, start: Size, end: Size }
 // A finished line, with a link for each of its notes and rests, in order.
 pub data Line { cells: List<Cell>, links: List<Link> }
 
+pub spec fn linked_items(lines: [Line]) -> [Item] {
+  lines.flat_map(line => line.links.map(link => link.item))
+}
+
 // The line that's being written.
 type Draft {
   cells: List<Cell> = [],
@@ -35,18 +39,26 @@ pub type Scribe { pub readonly style: Style, draft: Draft = Draft {}, finished: 
   // There's always room to end the line.
   claim @draft.cells.size + (if @draft.is_in_measure { @style.signs.hyphen.size } else { 0 })
     <= @style.width
+  claim if @draft.links.is_empty() { @draft.cells.is_empty() }
   claim every method { @style == old @style }
 
 pub fn Scribe.new(take style: Style) -> Scribe fails BadStyle {
+  claim if succeeds { result.held() == [] }
+
   style.check()
   Scribe { style }
 }
+
+// The items that have been written, but not yet handed over in a line.
+pub spec fn Scribe.held(self) -> [Item] { linked_items(@finished) + @draft.items() }
 
 pub fn Scribe.is_in_measure(self) -> Bool { @draft.is_in_measure }
 
 // Writes an item, on a new line if it doesn't fit on this one. `bar` is given with the last item of
 // a measure, since the two can't be parted.
 pub fn Scribe.write(edit self, item: Item, bar: Bar?) {
+  claim @held() == (old self).held() + [item]
+
   if not @draft.has_room_for(@style, item, bar) { @end_line() }
   @draft.write(@style, item)
   if bar is some(kind) { @draft.end_measure(@style.signs, kind) }
@@ -55,6 +67,7 @@ pub fn Scribe.write(edit self, item: Item, bar: Bar?) {
 // Writes the items and their bar line if they all fit on this line, and otherwise returns false.
 pub fn Scribe.try_whole(edit self, items: [Item], bar: Bar) -> Bool {
   require not items.is_empty()
+  claim if result { @held() == (old self).held() + items } else { identical(self, old self) }
 
   room = @draft.room(@style) - bar_size(@style.signs, bar)
   if not @draft.context.fits(@style, items, room) { return false }
@@ -62,6 +75,7 @@ pub fn Scribe.try_whole(edit self, items: [Item], bar: Bar) -> Bool {
     invariant @draft.context.span(@style, items[at..]) + bar_size(@style.signs, bar)
       <= @draft.room(@style)
     invariant at == 0 or @draft.is_in_measure
+    invariant @draft.items() == (old @draft).items() + items[..at]
 
     @draft.write(@style, item)
   }
@@ -72,6 +86,8 @@ pub fn Scribe.try_whole(edit self, items: [Item], bar: Bar) -> Bool {
 
 // Writes a measure as the repeat sign if that's allowed and fits, and otherwise returns false.
 pub fn Scribe.try_repeat(edit self, items: [Item], bar: Bar) -> Bool {
+  claim if result { @held() == (old self).held() + items } else { identical(self, old self) }
+
   size = @style.signs.repeat.size
   if not @draft.is_repeated_by(items) { return false }
   if size + bar_size(@style.signs, bar) > @draft.room(@style) { return false }
@@ -87,16 +103,21 @@ pub fn Scribe.try_repeat(edit self, items: [Item], bar: Bar) -> Bool {
 
 // Finishes the line, unless it's empty. If that's inside a measure, it ends with a hyphen.
 pub fn Scribe.end_line(edit self) {
-  if @draft.cells.is_empty() { return }
+  claim @held() == (old self).held() and @draft.items() == []
+
+  if @draft.links.is_empty() { return }
   @finished.push(@draft.end_line(@style.signs))
 }
 
 // Hands over the lines that have been finished since the last call.
 pub fn Scribe.take_lines(edit self) -> List<Line> {
   claim every line in result { line.cells.size <= @style.width }
+  claim linked_items(result) + @held() == (old self).held()
 
   replace(edit @finished, [])
 }
+
+spec fn Draft.items(self) -> [Item] { @links.map(link => link.item) }
 
 fn Draft.has_room_for(self, style: Style, item: Item, bar: Bar?) -> Bool {
   ending = if bar is some(kind) { bar_size(style.signs, kind) } else { style.signs.hyphen.size }
@@ -130,6 +151,7 @@ fn Draft.begin_measure(edit self, tables: SignTables) {
 fn Draft.write(edit self, style: Style, item: Item) {
   claim @room(style) == (old self).room(style) - (old @context).size_of(style, item)
   claim @context == (old @context).after(style, item) and @is_in_measure
+  claim @items() == (old self).items() + [item]
 
   if not @is_in_measure { @begin_measure(style.signs) }
   start = @cells.size
@@ -146,6 +168,8 @@ fn Draft.write(edit self, style: Style, item: Item) {
 
 // The measure ends on the same note as the one before, so the context needs no change.
 fn Draft.write_repeat(edit self, tables: SignTables, items: [Item]) {
+  claim @items() == (old self).items() + items
+
   @begin_measure(tables)
   start = @cells.size
   @put(tables, :repeat)
