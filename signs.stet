@@ -107,28 +107,50 @@ pub fn Sign.may_precede(self, next: Sign) -> Bool {
   }
 }
 
+pub spec fn are_in_order(signs: [Sign]) -> Bool {
+  every at in 1..signs.size { signs[at - 1].may_precede(signs[at]) }
+}
+
 pub type BadTables =
   | empty_sign(Sign)
   // A reader could take the second sign, or the start of it, for the first.
   | confusable_signs(Sign, Sign)
 
+pub spec fn SignTables.are_distinct(self) -> Bool {
+  every sign: Sign { not @cells(sign).is_empty() and @is_unmistakable(sign) }
+}
+
+pub spec fn SignTables.is_unmistakable(self, sign: Sign) -> Bool {
+  opaque
+
+  every other: Sign { other == sign or not @is_confusable(sign, other) }
+}
+
 // Fails unless a line's cells can only be split into signs in one way.
 pub fn SignTables.check(self) fails BadTables {
-  for sign in all_signs {
-    if @cells(sign).is_empty() { fail :empty_sign(sign) }
-  }
+  claim succeeds == @are_distinct()
 
-  for sign in all_signs {
-    for other in all_signs {
-      if sign != other and @is_confusable(sign, other) { fail :confusable_signs(sign, other) }
-    }
+  proof all_signs_are_listed()
+  if all_signs.first_where(sign => @cells(sign).is_empty()) is some(sign) { fail :empty_sign(sign) }
+
+  for at, sign in all_signs {
+    invariant every done in all_signs[..at] { @is_unmistakable(done) }
+
+    if @find_confusable(sign) is some(other) { fail :confusable_signs(sign, other) }
   }
+}
+
+fn SignTables.find_confusable(self, sign: Sign) -> Sign? {
+  claim (result is none) == @is_unmistakable(sign)
+
+  proof all_signs_are_listed()
+  all_signs.first_where(other => other != sign and @is_confusable(sign, other))
 }
 
 // It's too much to ask that no sign begins another. In the standard tables a flat begins the final
 // bar, and the hyphen is the sign for octave 4. The next cell, or the end of the line, tells them
 // apart.
-fn SignTables.is_confusable(self, sign: Sign, other: Sign) -> Bool {
+pub fn SignTables.is_confusable(self, sign: Sign, other: Sign) -> Bool {
   remainder = @cells(other).strip_prefix(@cells(sign)) else return false
   if remainder.first() is some(cell) {
     return all_signs.any(next => sign.may_precede(next) and @cells(next).first() == cell)
