@@ -2,8 +2,9 @@
 
 must only panic explicitly
 
+import ./line { Line, linked_items }
 import ./music { Bar, Item, Length, Pitch }
-import ./scribe { Line, Scribe, linked_items }
+import ./scribe { Scribe }
 import ./style { BadStyle, Style }
 
 // Writes one melody. Each call returns the lines that it finished, which is often none, since a

@@ -1,3 +1,4 @@
+import ./line { Link }
 import ./samples { bar, cells, item, pitch, standard_style }
 
 const quarter = Length { value: :quarter }
@@ -56,8 +57,8 @@ test "each measure that's the same as the one before is a repeat sign" {
 
 test "every item of a repeated measure links to the sign" {
   expect lines_of("c4 r | c4 r")[0].links[2..] == [
-    scribe.Link { item: item("c4", 3), start: 4, end: 5 },
-    scribe.Link { item: item("r", 4), start: 4, end: 5 },
+    Link { item: item("c4", 3), start: 4, end: 5 },
+    Link { item: item("r", 4), start: 4, end: 5 },
   ]
 }
 

@@ -2,9 +2,9 @@
 // standard signs and rules by heart, and call none of the library's code.
 
 import ./braille { Writer }
+import ./line { Line }
 import ./music { Alteration, Bar, Item, Key, Length, Letter, Pitch, Value }
 import ./samples { standard_style }
-import ./scribe { Line }
 
 // One measure of a melody, and how many more times it's played.
 data Measure { first: Step, others: List<Step>, bar: Bar, repeats: u8 where it <= 3 }

@@ -1,0 +1,164 @@
+// What it means for lines to read back. This reader is here so that claims can use it, and is never
+// built. It works out octaves and accidentals for itself, and not with the code that chose them.
+//
+// It's strict: it gives up, by returning none, wherever a person might be unsure.
+
+import arrays
+import ./accidentals { InForce }
+import ./line { Line }
+import ./music { Alteration, Item, Key, Letter, Octave, Pitch }
+import ./octaves { IntervalRules }
+import ./signs { Shape, Sign, are_in_order, shape_of }
+import ./splitting { split }
+import ./style { Style }
+
+// Someone who reads the cells from the top gets the items of each line's links.
+pub spec fn reads_back(style: Style, lines: [Line]) -> Bool { proofread(style, lines) is not none }
+
+// Returns the reader at the start of the next line.
+pub spec fn proofread(style: Style, lines: [Line]) -> Reader? {
+  line = lines.last() else return Reader {}
+  signs = try split(style.signs, line.cells)
+  if not is_whole_line(signs) { return none }
+  start = try proofread(style, lines[..lines.size - 1])
+  reader = try start.read(style, signs)
+  if reader.heard != line.links.map(link => sound_of(link.item)) { return none }
+  if signs.last() == :hyphen { reader.in_runover() } else { Reader {} }
+}
+
+pub spec fn is_whole_line(signs: [Sign]) -> Bool {
+  signs.size > 0
+    and signs[0].may_begin_line()
+    and are_in_order(signs)
+    and signs[signs.size - 1].may_end_line()
+}
+
+// All that the cells say of a note or a rest.
+pub spec data Sound { pitch: Pitch?, shape: Shape, dots: Int }
+
+pub spec fn sound_of(item: Item) -> Sound {
+  Sound { pitch: item.pitch, shape: shape_of(item.length.value), dots: item.length.dots }
+}
+
+// Only `in_force` outlasts a line. So the reader gives up if a line's first note has no octave
+// sign, and misreads a note whose own signs are on another line.
+pub spec data Reader {
+  heard: List<Sound> = [],
+  previous: Pitch? = none,
+  in_force: [InForce; 63] = [:as_in_key; 63],
+  // The signs that are waiting for their note.
+  accidental: Alteration? = none,
+  octave: Octave? = none,
+  // Where this measure and the one before begin in `heard`, if they can be repeated.
+  measure_start: Int? = 0,
+  repeat_start: Int? = none,
+}
+
+pub spec fn Reader.read(self, style: Style, signs: [Sign]) -> Reader? {
+  last = signs.last() else return self
+  (try @read(style, signs[..signs.size - 1])).read_sign(style, last)
+}
+
+pub spec fn Reader.read_sign(self, style: Style, sign: Sign) -> Reader? {
+  match sign {
+    :accidental(alteration) => Reader { ..self, accidental: alteration }
+    :octave(octave) => Reader { ..self, octave }
+    :note(shape, letter) => @read_note(style, shape, letter)
+    :rest(shape) => Reader { ..self, heard: @heard + [Sound { pitch: none, shape, dots: 0 }] }
+    :dot => {
+      last = try @heard.last()
+      Reader { ..self, heard: @heard[..@heard.size - 1] + [Sound { ..last, dots: last.dots + 1 }] }
+    }
+    :space => Reader {
+      heard: @heard,
+      previous: @previous,
+      measure_start: @heard.size,
+      repeat_start: @measure_start,
+    }
+    :sectional_bar | :final_bar => Reader { ..self, previous: none, measure_start: none }
+    :repeat => {
+      start = try @repeat_start
+      if 0 <= start <= @heard.size {
+        Reader { ..self, heard: @heard + @heard[start..] }
+      } else {
+        none
+      }
+    }
+    :hyphen => self
+  }
+}
+
+pub spec fn Reader.read_note(self, style: Style, shape: Shape, letter: Letter) -> Reader? {
+  octave = @octave else try implied_octave(style.intervals, try @previous, letter)
+  position = height(letter, octave)
+  usual = signature(style.key, letter)
+  alteration = @accidental else match @in_force[position] {
+    :as_in_key => usual
+    :altered(earlier) => earlier
+    :in_doubt => return none
+  }
+
+  var in_force = @in_force
+  in_force[position] = if alteration == usual { :as_in_key } else { :altered(alteration) }
+  pitch = Pitch { letter, alteration, octave }
+  heard = @heard + [Sound { pitch, shape, dots: 0 }]
+  Reader { ..self, heard, previous: pitch, in_force, accidental: none, octave: none }
+}
+
+// On the line after a hyphen, the reader trusts no accidental from before it.
+pub spec fn Reader.in_runover(self) -> Reader {
+  Reader {
+    in_force: arrays.map(@in_force, each => if each is :as_in_key { each } else { :in_doubt }),
+    measure_start: none,
+  }
+}
+
+// The one octave in which the rules would leave this letter unmarked.
+pub spec fn implied_octave(rules: IntervalRules, previous: Pitch, letter: Letter) -> Octave? {
+  here = Int(previous.octave)
+  below = is_unmarked(rules, previous, letter, here - 1)
+  level = is_unmarked(rules, previous, letter, here)
+  above = is_unmarked(rules, previous, letter, here + 1)
+  match (below, level, above) {
+    (true, false, false) => Octave.of(here - 1)
+    (false, true, false) => previous.octave
+    (false, false, true) => Octave.of(here + 1)
+    else => none
+  }
+}
+
+spec fn is_unmarked(rules: IntervalRules, previous: Pitch, letter: Letter, octave: Int) -> Bool {
+  by_steps = [
+    rules.unison,
+    rules.second,
+    rules.third,
+    rules.fourth,
+    rules.fifth,
+    rules.sixth,
+    rules.seventh,
+  ]
+  steps = (height(letter, octave) - height(previous.letter, previous.octave)).abs()
+  steps < 7
+    and (by_steps[steps] is :unmarked
+      or (by_steps[steps] is :across_octaves and octave == previous.octave))
+}
+
+spec fn height(letter: Letter, octave: Int) -> Int { 7 * octave + Int(letter) }
+
+// A key has the seven notes on the line of fifths that start just below its tonic. C is 0 there, G
+// is 1, and a sharp adds 7.
+pub spec fn signature(key: Key, letter: Letter) -> Alteration {
+  fifths = (2 * Int(letter) + 1) % 7 - 1
+  if fifths < key - 1 { :sharp } else if fifths > key + 5 { :flat } else { :natural }
+}
+
+// The reader finds the octave of every note that the rules leave unmarked, and of no other.
+pub proof fn octave_sign_is_left_out_when_implied(
+  rules: IntervalRules,
+  previous: Pitch,
+  pitch: Pitch,
+) {
+  require rules.find_ambiguity() is none
+  claim rules.needs_sign(previous, pitch)
+    == (implied_octave(rules, previous, pitch.letter) != pitch.octave)
+}
