@@ -4,12 +4,14 @@ must only panic explicitly
 
 import ./line { Line, linked_items }
 import ./music { Bar, Item, Length, Pitch }
+import ./reading { reads_back }
 import ./scribe { Scribe }
 import ./style { BadStyle, Style }
 
 // Writes one melody. Each call returns the lines that it finished, which is often none, since a
 // measure isn't placed until its size is known.
 pub type Writer { scribe: Scribe, waiting: List<Item> = [] }
+  claim reads_back(@scribe.style, @returned()) and @scribe.finished.is_empty()
   claim every method { @scribe.style == old @scribe.style }
 
 // Braille can't show a measure with nothing in it. Push a rest, or leave out the bar line.
@@ -19,12 +21,16 @@ EmptyMeasure is Shown {
   fn text(self) -> Text { "a bar line has to come after a note or a rest" }
 }
 
+// All the lines that have come back.
+spec fn Writer.returned(self) -> [Line] { @scribe.handed_over }
+
 // The items that have been pushed, and haven't come back yet.
 spec fn Writer.held(self) -> [Item] { @scribe.held() + @waiting }
 
 // Refuses a style in which some melody couldn't be written, or couldn't be read back.
 export fn Writer.new(take style: Style) -> Writer fails BadStyle {
-  claim if succeeds { result.scribe.style == style and result.held() == [] }
+  claim if succeeds { result.scribe.style == style }
+  claim if succeeds { result.held() == [] and result.returned() == [] }
 
   Writer { scribe: Scribe(style) }
 }
@@ -33,6 +39,7 @@ export fn Writer.new(take style: Style) -> Writer fails BadStyle {
 export fn Writer.push_note(edit self, id: u64, pitch: Pitch, length: Length) -> List<Line> {
   claim every line in result { line.cells.size <= @scribe.style.width }
   claim linked_items(result) + @held() == (old self).held() + [Item { id, pitch, length }]
+  claim @returned() == (old self).returned() + result
 
   @push(Item { id, pitch, length })
 }
@@ -41,6 +48,7 @@ export fn Writer.push_note(edit self, id: u64, pitch: Pitch, length: Length) -> 
 export fn Writer.push_rest(edit self, id: u64, length: Length) -> List<Line> {
   claim every line in result { line.cells.size <= @scribe.style.width }
   claim linked_items(result) + @held() == (old self).held() + [Item { id, pitch: none, length }]
+  claim @returned() == (old self).returned() + result
 
   @push(Item { id, pitch: none, length })
 }
@@ -54,6 +62,7 @@ export fn Writer.push_bar(edit self, bar: Bar) -> List<Line> fails EmptyMeasure 
   }
 
   claim if succeeds { linked_items(result) + @held() == (old self).held() }
+  claim if succeeds { @returned() == (old self).returned() + result }
 
   if @waiting.is_empty() { fail EmptyMeasure {} }
   write_measure(edit @scribe, @waiting, bar)
@@ -65,6 +74,7 @@ export fn Writer.push_bar(edit self, bar: Bar) -> List<Line> fails EmptyMeasure 
 export fn Writer.finish(take self) -> List<Line> {
   claim every line in result { line.cells.size <= (old @scribe).style.width }
   claim linked_items(result) == (old self).held()
+  claim reads_back((old @scribe).style, (old self).returned() + result)
 
   Writer { scribe: unfinished, waiting } = take self
   var scribe = unfinished
@@ -75,6 +85,7 @@ export fn Writer.finish(take self) -> List<Line> {
 
 fn Writer.push(edit self, item: Item) -> List<Line> {
   claim linked_items(result) + @held() == (old self).held() + [item]
+  claim @returned() == (old self).returned() + result
 
   // Each item takes a cell or more, so now the measure can't fit on a line. Writing what there is
   // of it keeps lines coming from a melody that has no bar lines.

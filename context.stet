@@ -4,7 +4,7 @@ must only panic explicitly
 
 import ./accidentals { Accidentals }
 import ./music { Item, Pitch, max_dots }
-import ./signs { Sign, shape_of }
+import ./signs { Sign, are_in_order, shape_of }
 import ./style { Style }
 
 // What the reader remembers. `previous` is the note that the next one's octave is judged from.
@@ -12,6 +12,8 @@ pub data Context { previous: Pitch? = none, accidentals: Accidentals = Accidenta
 
 pub fn Context.signs_for(self, style: Style, item: Item) -> List<Sign> {
   claim 1 <= result.size <= 3 + max_dots
+  claim are_in_order(result) and result[0].may_begin_line()
+  claim result[result.size - 1] is :note(_, _) | :rest(_) | :dot
 
   shape = shape_of(item.length.value)
   var signs = List<Sign>()

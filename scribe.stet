@@ -3,11 +3,17 @@
 
 must only panic explicitly
 
+part proofs/scribe
+
 import ./accidentals { Accidentals }
 import ./context { Context }
 import ./line { Line, Link, linked_items }
 import ./music { Bar, Item }
-import ./signs { Cell, Sign, SignTables }
+import ./reading {
+  Reader, Sound, octave_sign_is_left_out_when_implied, proofread, reads_back, sound_of,
+}
+import ./signs { Cell, Sign, SignTables, are_in_order, shape_of }
+import ./splitting { split_undoes_spelling }
 import ./style { BadStyle, Style }
 
 // The line that's being written.
@@ -20,20 +26,30 @@ type Draft {
   // The first link of the latest measure. It's none if a repeat sign can't refer to that measure,
   // because it began on an earlier line or ended a section.
   measure_start: Size? = none,
+  // The signs that `cells` spells, and all the lines before this one.
+  signs: ProofOnly<List<Sign>> = proof_only([]),
+  earlier: ProofOnly<List<Line>> = proof_only([]),
 }
 
-pub type Scribe { pub readonly style: Style, draft: Draft = Draft {}, finished: List<Line> = [] }
-  claim @style.holds_any_item()
+pub type Scribe {
+  pub readonly style: Style,
+  draft: Draft = Draft {},
+  pub readonly finished: List<Line> = [],
+  pub readonly handed_over: ProofOnly<List<Line>> = proof_only([]),
+}
+  claim @style.is_valid()
+  claim reads_back(@style, @handed_over + @finished)
+  claim @draft.earlier == @handed_over + @finished and @draft.is_sound(@style)
   claim every line in @finished { line.cells.size <= @style.width }
 
   // There's always room to end the line.
   claim @draft.cells.size + (if @draft.is_in_measure { @style.signs.hyphen.size } else { 0 })
     <= @style.width
-  claim if @draft.links.is_empty() { @draft.cells.is_empty() }
   claim every method { @style == old @style }
+  claim every method except [take_lines] { @handed_over == old @handed_over }
 
 pub fn Scribe.new(take style: Style) -> Scribe fails BadStyle {
-  claim if succeeds { result.held() == [] }
+  claim if succeeds { result.held() == [] and result.handed_over == [] }
 
   style.check()
   Scribe { style }
@@ -51,7 +67,7 @@ pub fn Scribe.write(edit self, item: Item, bar: Bar?) {
 
   if not @draft.has_room_for(@style, item, bar) { @end_line() }
   @draft.write(@style, item)
-  if bar is some(kind) { @draft.end_measure(@style.signs, kind) }
+  if bar is some(kind) { @draft.end_measure(@style, kind) }
 }
 
 // Writes the items and their bar line if they all fit on this line, and otherwise returns false.
@@ -64,13 +80,14 @@ pub fn Scribe.try_whole(edit self, items: [Item], bar: Bar) -> Bool {
   for at, item in items {
     invariant @draft.context.span(@style, items[at..]) + bar_size(@style.signs, bar)
       <= @draft.room(@style)
-    invariant at == 0 or @draft.is_in_measure
+    invariant at == 0 or (@draft.is_in_measure and @draft.ends_with_item())
+    invariant @draft.is_sound(@style) and @draft.earlier == old @draft.earlier
     invariant @draft.items() == (old @draft).items() + items[..at]
 
     @draft.write(@style, item)
   }
 
-  @draft.end_measure(@style.signs, bar)
+  @draft.end_measure(@style, bar)
   true
 }
 
@@ -86,24 +103,27 @@ pub fn Scribe.try_repeat(edit self, items: [Item], bar: Bar) -> Bool {
   if items.all(item => item.pitch is none) { return false }
   if @draft.context.fits(@style, items, size) { return false }
 
-  @draft.write_repeat(@style.signs, items)
-  @draft.end_measure(@style.signs, bar)
+  @draft.write_repeat(@style, items)
+  @draft.end_measure(@style, bar)
   true
 }
 
 // Finishes the line, unless it's empty. If that's inside a measure, it ends with a hyphen.
 pub fn Scribe.end_line(edit self) {
   claim @held() == (old self).held() and @draft.items() == []
+  claim @draft.room(@style) == @style.width
 
   if @draft.links.is_empty() { return }
-  @finished.push(@draft.end_line(@style.signs))
+  @finished.push(@draft.end_line(@style))
 }
 
 // Hands over the lines that have been finished since the last call.
 pub fn Scribe.take_lines(edit self) -> List<Line> {
   claim every line in result { line.cells.size <= @style.width }
   claim linked_items(result) + @held() == (old self).held()
+  claim @handed_over == old @handed_over + result and @finished == []
 
+  @handed_over = proof_only(@handed_over + @finished)
   replace(edit @finished, [])
 }
 
@@ -122,6 +142,13 @@ fn Draft.room(self, style: Style) -> Int {
 fn Draft.needs_space(self) -> Bool { not @is_in_measure and not @cells.is_empty() }
 
 fn Draft.is_repeated_by(self, items: [Item]) -> Bool {
+  claim if result {
+    not @is_in_measure
+      and @measure_start is some(start)
+      and start <= @links.size
+      and @links[start..].map(link => sound_of(link.item)) == items.map(item => sound_of(item))
+  }
+
   start = @measure_start else return false
   if @is_in_measure or @links.size - start != items.size { return false }
   for at, item in items {
@@ -132,43 +159,61 @@ fn Draft.is_repeated_by(self, items: [Item]) -> Bool {
   true
 }
 
-fn Draft.begin_measure(edit self, tables: SignTables) {
-  if @needs_space() { @put(tables, :space) }
+fn Draft.begin_measure(edit self, style: Style) {
+  proved require style.is_valid(), @is_sound(style), not @is_in_measure
+  claim @is_followed(style)
+  claim @signs.is_empty() or @signs.last() == :space
+  claim if old @measure_start is some(start) {
+    not @signs.is_empty() and @reader(style) is some(reader) and reader.repeat_start == start
+  }
+
+  if @needs_space() { @put(style.signs, :space) }
   @measure_start = @links.size
   @is_in_measure = true
 }
 
 fn Draft.write(edit self, style: Style, item: Item) {
+  proved require style.is_valid(), @is_sound(style)
+  claim @is_sound(style) and @ends_with_item() and @earlier == old @earlier
   claim @room(style) == (old self).room(style) - (old @context).size_of(style, item)
   claim @context == (old @context).after(style, item) and @is_in_measure
   claim @items() == (old self).items() + [item]
 
-  if not @is_in_measure { @begin_measure(style.signs) }
+  if not @is_in_measure { @begin_measure(style) }
   start = @cells.size
   signs = @context.signs_for(style, item)
+  spec before = self
   for at, sign in signs {
     invariant @cells.size == start + style.signs.spelled(signs[..at]).size
+    invariant @signs == before.signs + signs[..at] and @cells == style.signs.spelled(@signs)
 
     @put(style.signs, sign)
   }
 
   @links.push(Link { item, start, end: @cells.size })
   @context = @context.after(style, item)
+  proof item_is_followed(style, before, self, item)
 }
 
 // The measure ends on the same note as the one before, so the context needs no change.
-fn Draft.write_repeat(edit self, tables: SignTables, items: [Item]) {
+fn Draft.write_repeat(edit self, style: Style, items: [Item]) {
+  proved require style.is_valid(), @is_sound(style), @is_repeated_by(items), not items.is_empty()
+  claim @is_followed(style) and @ends_with_item() and @is_in_measure
   claim @items() == (old self).items() + items
 
-  @begin_measure(tables)
+  @begin_measure(style)
   start = @cells.size
-  @put(tables, :repeat)
+  @put(style.signs, :repeat)
   for item in items { @links.push(Link { item, start, end: @cells.size }) }
 }
 
-fn Draft.end_measure(edit self, tables: SignTables, bar: Bar) {
+fn Draft.end_measure(edit self, style: Style, bar: Bar) {
+  proved require style.is_valid(), @is_followed(style), @is_in_measure, @ends_with_item()
+  claim @is_sound(style) and not @is_in_measure
+  claim @cells.size == (old @cells).size + bar_size(style.signs, bar)
+
   if sign_of(bar) is some(sign) {
-    @put(tables, sign)
+    @put(style.signs, sign)
 
     // A reader may start at any section.
     @context.previous = none
@@ -180,14 +225,24 @@ fn Draft.end_measure(edit self, tables: SignTables, bar: Bar) {
 }
 
 // Returns the line, and starts the next.
-fn Draft.end_line(edit self, tables: SignTables) -> Line {
-  if @is_in_measure { @put(tables, :hyphen) }
+fn Draft.end_line(edit self, style: Style) -> Line {
+  proved require style.is_valid(), @is_sound(style), not @links.is_empty()
+  claim @is_sound(style) and @earlier == old @earlier + [result]
+
+  if @is_in_measure { @put(style.signs, :hyphen) }
+  proof split_undoes_spelling(style.signs, @signs)
   @context = Context { previous: none, accidentals: @context.accidentals.on_next_line() }
   @measure_start = none
-  Line { cells: replace(edit @cells, []), links: replace(edit @links, []) }
+  line = Line { cells: replace(edit @cells, []), links: replace(edit @links, []) }
+  @signs = proof_only([])
+  @earlier = proof_only(@earlier + [line])
+  line
 }
 
-fn Draft.put(edit self, tables: SignTables, sign: Sign) { @cells.extend(tables.cells(sign)) }
+fn Draft.put(edit self, tables: SignTables, sign: Sign) {
+  @cells.extend(tables.cells(sign))
+  @signs = proof_only(@signs + [sign])
+}
 
 // A single bar line has no sign of its own. It's the space or the line break that follows.
 table sign_of(bar: Bar) -> Sign? {

@@ -55,9 +55,13 @@ pub spec fn Style.holds_any_item(self) -> Bool {
   }
 }
 
+pub spec fn Style.is_valid(self) -> Bool {
+  @signs.are_distinct() and @intervals.find_ambiguity() is none and @holds_any_item()
+}
+
 // Fails unless any melody can be written in this style and read back.
 pub fn Style.check(self) fails BadStyle {
-  claim if succeeds { @holds_any_item() }
+  claim if succeeds { @is_valid() }
 
   @signs.check() catch problem { fail BadStyle.bad_tables(problem) }
 
