@@ -117,8 +117,6 @@ fn write_measure(edit scribe: Scribe, items: [Item], bar: Bar) {
 
   if scribe.try_whole(items, bar) { return }
   for at, item in items {
-    invariant scribe.held() == (old scribe).held() + items[..at]
-
     scribe.write(item, if at == items.size - 1 { bar } else { none })
   }
 }

@@ -81,8 +81,6 @@ pub fn Scribe.try_whole(edit self, items: [Item], bar: Bar) -> Bool {
     invariant @draft.context.span(@style, items[at..]) + bar_size(@style.signs, bar)
       <= @draft.room(@style)
     invariant at == 0 or (@draft.is_in_measure and @draft.ends_with_item())
-    invariant @draft.is_sound(@style) and @draft.earlier == old @draft.earlier
-    invariant @draft.items() == (old @draft).items() + items[..at]
 
     @draft.write(@style, item)
   }
@@ -162,6 +160,7 @@ fn Draft.is_repeated_by(self, items: [Item]) -> Bool {
 fn Draft.begin_measure(edit self, style: Style) {
   proved require style.is_valid(), @is_sound(style), not @is_in_measure
   claim @is_followed(style)
+  claim @room(style) == (old self).room(style)
   claim @signs.is_empty() or @signs.last() == :space
   claim if old @measure_start is some(start) {
     not @signs.is_empty() and @reader(style) is some(reader) and reader.repeat_start == start
@@ -185,7 +184,6 @@ fn Draft.write(edit self, style: Style, item: Item) {
   spec before = self
   for at, sign in signs {
     invariant @cells.size == start + style.signs.spelled(signs[..at]).size
-    invariant @signs == before.signs + signs[..at] and @cells == style.signs.spelled(@signs)
 
     @put(style.signs, sign)
   }
@@ -200,6 +198,7 @@ fn Draft.write_repeat(edit self, style: Style, items: [Item]) {
   proved require style.is_valid(), @is_sound(style), @is_repeated_by(items), not items.is_empty()
   claim @is_followed(style) and @ends_with_item() and @is_in_measure
   claim @items() == (old self).items() + items
+  claim @room(style) == (old self).room(style) - style.signs.repeat.size
 
   @begin_measure(style)
   start = @cells.size

@@ -42,7 +42,6 @@ pub proof fn split_undoes_spelling(tables: SignTables, signs: [Sign]) {
     spelled_from_front(tables, signs)
     first_comes_first(tables, signs)
     first_sign_is(tables, cells, first)
-    prove cells[tables.cells(first).size..] == tables.spelled(signs[1..])
     split_undoes_spelling(tables, signs[1..])
   }
 }
@@ -52,13 +51,8 @@ proof fn first_comes_first(tables: SignTables, signs: [Sign]) {
   require if signs.size == 1 { signs[0].may_end_line() } else { signs[0].may_precede(signs[1]) }
   claim comes_first(tables, tables.spelled(signs), signs[0])
 
-  all_signs_are_listed()
   spelled_from_front(tables, signs)
-  if signs.size > 1 {
-    spelled_from_front(tables, signs[1..])
-    prove all_signs.has(signs[1])
-    prove tables.cells(signs[1]).first() == tables.spelled(signs)[tables.cells(signs[0]).size]
-  }
+  if signs.size > 1 { prove all_signs.has(signs[1]) }
 }
 
 proof fn first_sign_is(tables: SignTables, cells: [Cell], sign: Sign) {
@@ -80,8 +74,7 @@ proof fn one_comes_first(tables: SignTables, cells: [Cell], shorter: Sign, longe
   require comes_first(tables, cells, shorter), comes_first(tables, cells, longer)
   claim shorter == longer
 
-  prove tables.cells(shorter).is_prefix_of(tables.cells(longer))
-  prove tables.is_unmistakable(shorter)
+  // The one begins the other, and what comes next could follow it, which is what the check refuses.
   prove tables.is_confusable(shorter, longer)
 }
 

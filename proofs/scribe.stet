@@ -95,9 +95,7 @@ proof fn item_reads_back(style: Style, context: Context, item: Item, reader: Rea
       octave: if style.intervals.needs_sign(context.previous, pitch) { pitch.octave } else { none },
     }
 
-    prove reader.read(style, signs[..count - 1]) == signed by {
-      unfold reader.read(style, signs[..count - 1]) 3
-    }
+    prove reader.read(style, signs[..count - 1]) == signed
 
     prove signed.read_note(style, shape_of(item.length.value), pitch.letter) == undotted
   }
@@ -105,7 +103,6 @@ proof fn item_reads_back(style: Style, context: Context, item: Item, reader: Rea
   prove reader.read(style, signs[..count]) == undotted
   dots_read_back(style, undotted, signs[count..])
   read_in_two(style, reader, signs[..count], signs[count..])
-  prove signs[..count] + signs[count..] == signs
 }
 
 proof fn dots_read_back(style: Style, reader: Reader, dots: [Sign]) {
