@@ -3,7 +3,6 @@
 
 must only panic explicitly
 
-import arrays
 import ./music { Alteration, Key, Letter, Pitch, position_count }
 
 // How the reader would take a note that has no accidental.
@@ -33,9 +32,16 @@ pub fn Accidentals.record(edit self, key: Key, pitch: Pitch) {
 
 // Returns what's in force once the measure has run over to a new line.
 pub fn Accidentals.on_next_line(self) -> Accidentals {
-  Accidentals {
-    in_force: arrays.map(@in_force, each => if each is :as_in_key { each } else { :in_doubt }),
+  claim every at, each in @in_force {
+    result.in_force[at] == if each is :as_in_key { each } else { :in_doubt }
   }
+
+  var next = self
+  for edit each in next.in_force {
+    if each is :altered(_) { each = :in_doubt }
+  }
+
+  next
 }
 
 // Flats join a signature in the opposite order.

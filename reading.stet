@@ -3,7 +3,6 @@
 //
 // It's strict: it gives up, by returning none, wherever a person might be unsure.
 
-import arrays
 import ./accidentals { InForce }
 import ./line { Line }
 import ./music { Alteration, Item, Key, Letter, Octave, Pitch }
@@ -107,10 +106,18 @@ pub spec fn Reader.read_note(self, style: Style, shape: Shape, letter: Letter) -
 
 // On the line after a hyphen, the reader trusts no accidental from before it.
 pub spec fn Reader.in_runover(self) -> Reader {
-  Reader {
-    in_force: arrays.map(@in_force, each => if each is :as_in_key { each } else { :in_doubt }),
-    measure_start: none,
+  claim every at, each in @in_force {
+    result.in_force[at] == if each is :as_in_key { each } else { :in_doubt }
   }
+
+  claim result == Reader { in_force: result.in_force, measure_start: none }
+
+  var in_force = @in_force
+  for at in 0..in_force.size {
+    if in_force[at] is not :as_in_key { in_force[at] = :in_doubt }
+  }
+
+  Reader { in_force, measure_start: none }
 }
 
 // The one octave in which the rules would leave this letter unmarked.

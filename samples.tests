@@ -1,6 +1,5 @@
 // The standard tables, and a short way to write music, for the other tests.
 
-import arrays
 import ./music { Alteration, Bar, Item, Key, Length, Letter, Pitch, Value }
 import ./octaves { IntervalRules }
 import ./signs { Cell, SignTables }
@@ -9,7 +8,7 @@ import ./style { Style }
 pub fn cells(ascii: Str) -> List<Cell> { copy ascii.bytes }
 
 fn note_row(ascii: Str) -> [List<Cell>; 7] {
-  arrays.map([0, 1, 2, 3, 4, 5, 6], letter => cells(ascii[letter..letter + 1]))
+  [[ascii[0]], [ascii[1]], [ascii[2]], [ascii[3]], [ascii[4]], [ascii[5]], [ascii[6]]]
 }
 
 // These are in Braille ASCII.
@@ -19,7 +18,7 @@ pub fn standard_signs() -> SignTables {
     rests: [cells("M"), cells("U"), cells("V"), cells("X")],
     dot: cells("'"),
     accidentals: [cells("<<"), cells("<"), cells("*"), cells("%"), cells("%%")],
-    octaves: arrays.map(["@@", "@", "^", "_", `"`, ".", ";", ",", ",,"], cells),
+    octaves: [cells("@@"), ['@'], ['^'], ['_'], ['"'], ['.'], [';'], [','], cells(",,")],
     space: cells(" "),
     sectional_bar: cells("<K'"),
     final_bar: cells("<K"),

@@ -230,7 +230,14 @@ fn Draft.end_line(edit self, style: Style) -> Line {
 
   if @is_in_measure { @put(style.signs, :hyphen) }
   proof split_undoes_spelling(style.signs, @signs)
+  spec reader = @reader(style)
   @context = Context { previous: none, accidentals: @context.accidentals.on_next_line() }
+  prove if @is_in_measure {
+    reader is some(known) and known.in_runover().in_force == @context.accidentals.in_force
+  } else {
+    @context.accidentals == Accidentals {}
+  }
+
   @measure_start = none
   line = Line { cells: replace(edit @cells, []), links: replace(edit @links, []) }
   @signs = proof_only([])
