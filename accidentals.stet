@@ -1,7 +1,7 @@
 // Decides when a note needs an accidental. As in print, one lasts to the end of its measure, and
 // only for that letter in that octave.
 
-must only panic explicitly
+must not panic
 
 import ./music { Alteration, Key, Letter, Pitch, position_count }
 

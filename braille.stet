@@ -1,6 +1,6 @@
 // Turns a stream of melody notes into lines of braille music.
 
-must only panic explicitly
+must not panic
 
 import ./line { Line, linked_items }
 import ./music { Bar, Item, Length, Pitch }
@@ -11,6 +11,7 @@ import ./style { BadStyle, Style }
 // Writes one melody. Each call returns the lines that it finished, which is often none, since a
 // measure isn't placed until its size is known.
 pub type Writer { scribe: Scribe, waiting: List<Item> = [] }
+  // The lines so far can be read back, and none that's finished is being kept.
   claim reads_back(@scribe.style, @returned()) and @scribe.finished.is_empty()
   claim every method { @scribe.style == old @scribe.style }
 

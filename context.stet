@@ -1,6 +1,6 @@
 // Chooses the signs for a note or a rest, from what the reader has just read.
 
-must only panic explicitly
+must not panic
 
 import ./accidentals { Accidentals }
 import ./music { Item, Pitch, max_dots }

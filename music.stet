@@ -1,6 +1,6 @@
 // The parts of a melody, as the caller describes them.
 
-must only panic explicitly
+must not panic
 
 // A note's name. Each octave runs from C up to B.
 pub type Letter = c | d | e | f | g | a | b

@@ -1,6 +1,6 @@
 // Decides when a note needs an octave sign.
 
-must only panic explicitly
+must not panic
 
 import ./music { Pitch }
 

@@ -1,7 +1,7 @@
 // Puts notes on lines, one at a time. Whatever order it's called in, its lines fit and can be read,
 // so the choice of where to break them can be made elsewhere.
 
-must only panic explicitly
+must not panic
 
 part proofs/scribe
 

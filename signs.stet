@@ -1,7 +1,7 @@
 // The caller's sign tables, the order that signs may come in, and the check that a reader can tell
 // them apart.
 
-must only panic explicitly
+must not panic
 
 import ./music { Alteration, Letter, Octave, Value }
 
@@ -116,6 +116,7 @@ pub type BadTables =
   // A reader could take the second sign, or the start of it, for the first.
   | confusable_signs(Sign, Sign)
 
+// A line's cells can only be split into signs in one way, as splitting.stet proves.
 pub spec fn SignTables.are_distinct(self) -> Bool {
   every sign: Sign { not @cells(sign).is_empty() and @is_unmistakable(sign) }
 }
@@ -126,7 +127,7 @@ pub spec fn SignTables.is_unmistakable(self, sign: Sign) -> Bool {
   every other: Sign { other == sign or not @is_confusable(sign, other) }
 }
 
-// Fails unless a line's cells can only be split into signs in one way.
+// Fails if a sign is empty, or could be mistaken for another.
 pub fn SignTables.check(self) fails BadTables {
   claim succeeds == @are_distinct()
 

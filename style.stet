@@ -1,6 +1,6 @@
 // All that the caller chooses about how a melody is written.
 
-must only panic explicitly
+must not panic
 
 import ./music { Alteration, Key, Letter, Octave, max_dots }
 import ./octaves { Interval, IntervalRules }
@@ -40,6 +40,7 @@ pub spec fn Style.has_room_for(self, size: Int) -> Bool {
   size + max(@signs.hyphen.size, max(@signs.sectional_bar.size, @signs.final_bar.size)) <= @width
 }
 
+// A line has room for any note or rest, with every sign that it could need.
 pub spec fn Style.holds_any_item(self) -> Bool {
   dots = max_dots * @signs.dot.size
   every shape: Shape {

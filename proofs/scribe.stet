@@ -1,3 +1,6 @@
+// Why a scribe's lines read back. A reader follows the draft, sign by sign, and the two always
+// agree.
+
 part of scribe
 
 // The reader who has read the earlier lines, and this one so far.
@@ -5,7 +8,7 @@ spec fn Draft.reader(self, style: Style) -> Reader? {
   (try proofread(style, @earlier)).read(style, @signs)
 }
 
-// The reader has got every item so far, and remembers what the draft takes them to.
+// The reader has got every item so far, and remembers what the draft's context says.
 spec fn Draft.is_followed(self, style: Style) -> Bool {
   reader = @reader(style) else return false
   @cells == style.signs.spelled(@signs)
@@ -39,6 +42,7 @@ spec fn Draft.ends_with_item(self) -> Bool {
   not @links.is_empty() and @signs.last() is some(:note(_, _) | :rest(_) | :dot | :repeat)
 }
 
+// Writing an item's signs and adding its link keeps a draft sound.
 proof fn item_is_followed(style: Style, before: Draft, after: Draft, item: Item) {
   spec signs = before.context.signs_for(style, item)
 
@@ -58,6 +62,7 @@ proof fn item_is_followed(style: Style, before: Draft, after: Draft, item: Item)
   }
 }
 
+// A reader who remembers what the context says gets the item from the signs that it chose.
 proof fn item_reads_back(style: Style, context: Context, item: Item, reader: Reader) {
   require style.intervals.find_ambiguity() is none
   require reader.previous == context.previous, reader.in_force == context.accidentals.in_force
