@@ -17,3 +17,29 @@
 4. A note is never separated from its accidental, its octave sign or its dots.
 5. Every note and rest that I push comes back in one link, in order, which points at its cells.
 6. An octave sign or an accidental is written only where the reader needs it.
+
+## Other rules
+**Octave signs**
+- An interval is counted by letters from the note before, across any rests. An octave or more is
+  always marked, and so is the first note after a double bar.
+
+**Accidentals**
+- One lasts to the end of its measure, for that letter in that octave only.
+- If a measure is divided while one is in force, the next note of that letter and octave gets a
+  sign, whichever way it goes. That counts as needed, since it lets a reader start at any line.
+
+**Repeats**
+- A measure with the same pitches and lengths as the one before becomes one repeat sign. Several in a
+  row get a sign each, and not a count.
+- It's written out instead if it has only rests, if the sign would be no shorter, if it follows a
+  double bar, or if the one before isn't wholly on the same line.
+
+**Lines**
+- A single bar line is a space, or a line break. A double bar stays with the sign before it.
+- A measure that doesn't fit starts a new line. If it doesn't fit there, it's divided after as many
+  notes as fit, with a hyphen.
+- Lines aren't padded or indented, and an empty melody has none.
+- Lines keep coming back even if there are no bar lines.
+- `finish` ends an open measure as a single bar line would.
+- The lengths in a measure aren't checked against a meter. As usual in braille, a whole note looks
+  like a 16th, and so on, and no sign is added to tell them apart.
