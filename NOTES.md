@@ -37,7 +37,7 @@
 **Lines**
 - A single bar line is a space, or a line break. A double bar stays with the sign before it.
 - A measure that doesn't fit starts a new line. If it doesn't fit there, it's divided after as many
-  notes as fit, with a hyphen.
+  notes as fit, with a hyphen. The rest of it is divided again only if it doesn't fit on its line.
 - Lines aren't padded or indented, and an empty melody has none.
 - Lines keep coming back even if there are no bar lines.
 - `finish` ends an open measure as a single bar line would.

@@ -88,22 +88,28 @@ fn Writer.push(edit self, item: Item) -> List<Line> {
   claim linked_items(result) + @held() == (old self).held() + [item]
   claim @returned() == (old self).returned() + result
 
-  // Each item takes a cell or more, so now the measure can't fit on a line. Writing what there is
-  // of it keeps lines coming from a melody that has no bar lines.
-  if @waiting.size >= @scribe.style.width {
+  @waiting.push(item)
+
+  // Each item takes a cell or more, so now the measure can't fit on a line. Writing most of what
+  // there is of it keeps lines coming from a melody that has no bar lines.
+  if @waiting.size > @scribe.style.width {
     if not @scribe.is_in_measure() { @scribe.end_line() }
-    for at, earlier in @waiting {
+    count = @waiting.size - tail_size(@scribe.style)
+    for at, earlier in @waiting[..count] {
       invariant @scribe.held() == (old @scribe).held() + @waiting[..at]
 
       @scribe.write(earlier, none)
     }
 
-    @waiting.clear()
+    @waiting.remove_range(0, count)
   }
 
-  @waiting.push(item)
   @scribe.take_lines()
 }
+
+// The last few items of a measure may fit on a line where the first of them and a hyphen wouldn't.
+// Returns how many that can be.
+fn tail_size(style: Style) -> Size { style.signs.hyphen.size }
 
 // Writes a measure, or the rest of one. It starts a new line if it doesn't fit on this one, and is
 // divided only if it doesn't fit there either.
@@ -118,6 +124,7 @@ fn write_measure(edit scribe: Scribe, items: [Item], bar: Bar) {
 
   if scribe.try_whole(items, bar) { return }
   for at, item in items {
+    if items.size - at <= tail_size(scribe.style) and scribe.try_whole(items[at..], bar) { return }
     scribe.write(item, if at == items.size - 1 { bar } else { none })
   }
 }

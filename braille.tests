@@ -50,6 +50,14 @@ test "a measure that fits isn't divided for want of room for a hyphen" {
   expect braille("c4 ".repeat(12), style) == [`"????????????`]
 }
 
+test "nor is the rest of a divided measure, however long the measure is" {
+  var style = standard_style(13)
+  style.signs.hyphen = cells("---")
+  full_lines = each(1..=14)
+  expect braille("c4 ".repeat(9 * full_lines + 12), style)
+    == List<Text>.filled(full_lines, `"?????????---`) + [`"????????????`]
+}
+
 test "each measure that's the same as the one before is a repeat sign" {
   expect braille("c4 e4 g4 | c4 e4 g4 | c4 e4 g4 | a4 g4 | a4 g4 |]") == [`"?$\ 7 7 [\ 7<K`]
   expect braille("f#4 r | f#4 r | f4 r") == [`%"]V 7 ]V`]
