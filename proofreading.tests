@@ -1,78 +1,25 @@
 // Writes generated melodies, and reads them back as a person would. The readers here know the
 // standard signs and rules by heart, and call none of the library's code.
 
-import ./braille { Writer }
 import ./line { Line }
-import ./music { Alteration, Bar, Item, Key, Length, Letter, Pitch, Value }
+import ./melodies { Event, Melody, bar_after, in_key, transcribe }
+import ./music { Alteration, Bar, Key, Letter, Pitch }
 import ./samples { standard_style }
 
-// One measure of a melody, and how many more times it's played.
-data Measure { first: Step, others: List<Step>, bar: Bar, repeats: u8 where it <= 3 }
-
-// Mostly small moves among the key's own notes, so that signs are often left out.
-data Step { move: Move, alteration: Alteration?, length: Length }
-
-type Move = rest | by(Steps) | to(Position)
-type Steps = Int where -8 <= it <= 8
-type Position = Int where 0 <= it <= 62
 type Width = Int where 12 <= it <= 42
 
-// `measures` has, for each item, the number of its measure.
-data Transcript { items: List<Item> = [], measures: List<Int> = [], lines: List<Line> = [] }
+// A note or a rest as it was read, with the bar line after it. `value` is 0 for a whole or a 16th,
+// and 3 for an eighth.
+data Heard { pitch: Pitch?, value: Int, dots: Int, start: Int, end: Int, bar: Bar? = none }
 
-fn transcribe(melody: [Measure], key: Key, width: Width) -> Transcript {
-  var writer = Writer(standard_style(width, key)), out = Transcript {}, position = 28, number = 0
-  for measure in melody {
-    var sounds = List<(Pitch?, Length)>()
-    for step in [measure.first] + measure.others {
-      position = match step.move {
-        :rest => position
-        :by(steps) => (position + steps).clamp(0, 62)
-        :to(target) => target
-      }
-
-      letter = Letter.all[position % 7]
-      alteration = step.alteration else in_key(key, letter)
-      pitch = Pitch { letter, alteration, octave: u8(position / 7) }
-      sounds.push((if step.move is :rest { none } else { pitch }, step.length))
-    }
-
-    for time in 0..=measure.repeats {
-      for (sound, length) in sounds {
-        id = u64(out.items.size)
-        out.items.push(Item { id, pitch: sound, length })
-        out.measures.push(number)
-        out.lines += if sound is some(pitch) {
-          writer.push_note(id, pitch, length)
-        } else {
-          writer.push_rest(id, length)
-        }
-      }
-
-      out.lines += writer.push_bar(if time == measure.repeats { measure.bar } else { :single })
-      number += 1
-    }
-  }
-
-  out.lines += writer.finish()
-  out
-}
-
-fn in_key(key: Key, letter: Letter) -> Alteration {
-  if "fcgdaeb"[..max(key, 0)].contains(letter.name) { return :sharp }
-  if "beadgcf"[..max(-key, 0)].contains(letter.name) { :flat } else { :natural }
-}
-
-// A note or a rest as it was read. `value` is 0 for a whole or a 16th, and 3 for an eighth.
-data Heard { pitch: Pitch?, value: Int, dots: Int, start: Int, end: Int }
-
-fn expected(line: Line) -> List<Heard> {
+fn expected(events: [Event], line: Line) -> List<Heard> {
   line.links.map(link => Heard {
     pitch: link.item.pitch,
     value: Int(link.item.length.value) % 4,
     dots: link.item.length.dots,
     start: link.start,
     end: link.end,
+    bar: bar_after(events, Int(link.item.id)),
   })
 }
 
@@ -107,6 +54,7 @@ fn Reader.read_line(edit self, cells: [u8]) -> List<Heard> {
     }
 
     heard += before
+    heard[heard.size - 1].bar = bar_shown_by(word[music.size..])
     at += word.size + 1
     if is_divided { expect at > cells.size } else { @altered.clear() }
     if music.size < word.size { @previous = none }
@@ -115,6 +63,15 @@ fn Reader.read_line(edit self, cells: [u8]) -> List<Heard> {
   }
 
   heard
+}
+
+fn bar_shown_by(ending: [u8]) -> Bar? {
+  match ending.utf8_lossy() {
+    "" => :single
+    "<K'" => :sectional
+    "<K" => :final
+    else => none
+  }
 }
 
 // Also expects that each sign was needed, though a runover may restate an accidental.
@@ -155,35 +112,41 @@ fn implied_octave(previous: Pitch, letter: Letter) -> Int {
   Int(previous.octave) + if rise >= 5 { -1 } else if rise <= -5 { 1 } else { 0 }
 }
 
-test "someone who reads from the top finds each item where its link says" (
-  melody: List<Measure>,
+test "someone who reads from the top finds each item where its link says, and each bar line" (
+  melody: Melody,
   key: Key,
   width: Width,
 ) {
-  transcript = transcribe(melody, key, width)
+  events = melody.events(key)
+  lines = transcribe(standard_style(width, key), events)
   var reader = Reader { key, has_read_from_top: true }
-  for line in transcript.lines { expect reader.read_line(line.cells) == expected(line) }
-  expect transcript.lines.flat_map(line => line.links.map(link => link.item)) == transcript.items
+  for line in lines {
+    expect reader.read_line(line.cells) == expected(events, line)
+  }
+
+  expect lines.flat_map(line => line.links.map(link => link.item))
+    == events.map(event => event.item)
 }
 
-test "so does someone who starts at any line" (melody: List<Measure>, key: Key, width: Width) {
-  for line in transcribe(melody, key, width).lines {
+test "so does someone who starts at any line" (melody: Melody, key: Key, width: Width) {
+  events = melody.events(key)
+  for line in transcribe(standard_style(width, key), events) {
     var reader = Reader { key, has_read_from_top: false }
-    expect reader.read_line(line.cells) == expected(line)
+    expect reader.read_line(line.cells) == expected(events, line)
   }
 }
 
 test "lines fit, and have a hyphen just where a measure is divided" (
-  melody: List<Measure>,
+  melody: Melody,
   key: Key,
   width: Width,
 ) {
-  transcript = transcribe(melody, key, width)
+  events = melody.events(key)
   var done = 0
-  for line in transcript.lines {
+  for line in transcribe(standard_style(width, key), events) {
     expect 0 < line.cells.size <= width
     done += line.links.size
-    is_divided = transcript.measures.get(done) == transcript.measures[done - 1]
+    is_divided = bar_after(events, done - 1) is none
     expect line.cells.ends_with(`"`) == is_divided
 
     // A divided measure starts its own line, and fills it but for less than the widest note.
