@@ -2,14 +2,24 @@
 
 import ./braille { Writer }
 import ./line { Line }
-import ./music { Alteration, Bar, Item, Key, Length, Letter, Pitch }
+import ./music { Alteration, Bar, Item, Key, Length, Letter, Pitch, Value }
 import ./style { Style }
 
 // If it's left open, `finish` is called in place of its last bar line.
 pub data Melody { measures: List<Measure>, is_left_open: Bool }
 
-// One measure of a melody, and how many more times it's played.
-pub data Measure { first: Step, others: List<Step>, bar: Bar, repeats: u8 where it <= 3 }
+// One measure of a melody, and how many more times it's played. The last time may differ in one
+// item, so that it's nearly a repeat.
+pub data Measure {
+  first: Step,
+  others: List<Step>,
+  bar: Bar,
+  repeats: u8 where it <= 3,
+  variation: Variation?,
+}
+
+pub data Variation { place: u8, part: Part }
+pub type Part = value | dots | alteration | octave
 
 // Mostly small moves among the key's own notes, so that signs are often left out.
 pub data Step { move: Move, alteration: Alteration?, length: Length }
@@ -43,6 +53,10 @@ pub fn Melody.events(self, key: Key) -> List<Event> {
     }
 
     for time in 0..=measure.repeats {
+      if time == measure.repeats and measure.variation is some(variation) {
+        vary(edit items[variation.place % items.size], variation.part)
+      }
+
       for item in items {
         events.push(Event { item: Item { ..item, id: u64(events.size) }, bar: none })
       }
@@ -53,6 +67,18 @@ pub fn Melody.events(self, key: Key) -> List<Event> {
 
   if @is_left_open and not events.is_empty() { events[events.size - 1].bar = none }
   events
+}
+
+fn vary(edit item: Item, part: Part) {
+  match part {
+    // This value has the same sign.
+    :value => item.length.value = Value.all[(Int(item.length.value) + 4) % 8]
+    :dots => item.length.dots = (item.length.dots + 1) % 5
+    :alteration => if edit item.pitch is some(pitch) {
+      pitch.alteration = Alteration.all[(Int(pitch.alteration) + 1) % 5]
+    }
+    :octave => if edit item.pitch is some(pitch) { pitch.octave = (pitch.octave + 1) % 9 }
+  }
 }
 
 pub fn in_key(key: Key, letter: Letter) -> Alteration {

@@ -1,0 +1,182 @@
+// A slow, plain writer, which follows NOTES.md and calls none of the library's code. It has the
+// whole melody at once, and remembers nothing: it looks back for whatever it needs.
+
+import ./line { Line, Link }
+import ./melodies { Event, Melody, bar_after, in_key, transcribe }
+import ./music { Bar, Item, Key, Pitch }
+import ./samples { item, standard_style }
+import ./signs { Cell }
+import ./style { Style }
+import ./styles { Plan, Spare }
+
+data Model { style: Style, events: List<Event> }
+
+// A line has as many measures as fit. If none does, it has as many items as fit.
+fn Model.lines(self) -> List<Line> {
+  var lines = List<Line>(), from = 0
+  while from < @events.size {
+    var to = @measure_end(from)
+    if @fits(from, to) {
+      while to < @events.size and @fits(from, @measure_end(to)) { to = @measure_end(to) }
+    } else {
+      to = from + 1
+      while @fits(from, to + 1) { to += 1 }
+    }
+
+    lines.push(@line(from, to))
+    from = to
+  }
+
+  lines
+}
+
+fn Model.fits(self, from: Int, to: Int) -> Bool { @line(from, to).cells.size <= @style.width }
+
+fn Model.bar(self, at: Int) -> Bar? { bar_after(@events, at) }
+
+fn Model.measure_start(self, at: Int) -> Int {
+  if at == 0 or @bar(at - 1) is not none { at } else { @measure_start(at - 1) }
+}
+
+fn Model.measure_end(self, at: Int) -> Int {
+  if @bar(at) is not none { at + 1 } else { @measure_end(at + 1) }
+}
+
+// Writes `events[from..to]` as one line, however long that is.
+fn Model.line(self, from: Int, to: Int) -> Line {
+  signs = @style.signs
+  var cells = List<Cell>(), links = List<Link>(), first = from
+  while first < to {
+    last = min(@measure_end(first), to) - 1
+    if first > from { cells += signs.space }
+    is_abbreviated = @is_abbreviated(from, first)
+    var start = cells.size
+    if is_abbreviated { cells += signs.repeat }
+    for at in first..=last {
+      if not is_abbreviated {
+        start = cells.size
+        cells += @written(from, at)
+      }
+
+      links.push(Link { item: @events[at].item, start, end: cells.size })
+    }
+
+    match @bar(last) {
+      none => cells += signs.hyphen
+      some(:single) => {}
+      some(:sectional) => cells += signs.sectional_bar
+      some(:final) => cells += signs.final_bar
+    }
+
+    first = last + 1
+  }
+
+  Line { cells, links }
+}
+
+// In this and the rest, `from` is the line's first item.
+fn Model.is_abbreviated(self, from: Int, first: Int) -> Bool {
+  if first == from or @bar(first - 1) != :single { return false }
+  before = @measure_start(first - 1)
+  end = @measure_end(first)
+  var size = 0
+  for at in first..end { size += @written(from, at).size }
+  before >= from
+    and @music(before, first) == @music(first, end)
+    and @events[first..end].any(event => event.item.pitch is not none)
+    and @style.signs.repeat.size < size
+}
+
+fn Model.music(self, first: Int, end: Int) -> List<Item> {
+  @events[first..end].map(event => Item { ..event.item, id: 0 })
+}
+
+fn Model.written(self, from: Int, at: Int) -> List<Cell> {
+  signs = @style.signs
+  Item { pitch: sound, length, .. } = @events[at].item
+  row = Int(length.value) % 4
+  var cells = List<Cell>()
+  if sound is some(pitch) {
+    if @has_accidental(from, at, pitch) { cells += signs.accidentals[Int(pitch.alteration)] }
+    if @has_octave_sign(from, at, pitch) { cells += signs.octaves[pitch.octave] }
+    cells += signs.notes[row][Int(pitch.letter)]
+  } else {
+    cells += signs.rests[row]
+  }
+
+  for _ in 0..length.dots { cells += signs.dot }
+  cells
+}
+
+fn Model.has_accidental(self, from: Int, at: Int, pitch: Pitch) -> Bool {
+  usual = in_key(@style.key, pitch.letter)
+  for back in reverse @measure_start(at)..at {
+    earlier = @events[back].item.pitch else continue
+    if height(earlier) != height(pitch) { continue }
+    return pitch.alteration != earlier.alteration or (back < from and earlier.alteration != usual)
+  }
+
+  pitch.alteration != usual
+}
+
+fn Model.has_octave_sign(self, from: Int, at: Int, pitch: Pitch) -> Bool {
+  rules = @style.intervals
+  by_steps = [
+    rules.unison,
+    rules.second,
+    rules.third,
+    rules.fourth,
+    rules.fifth,
+    rules.sixth,
+    rules.seventh,
+  ]
+  for back in reverse from..at {
+    if @bar(back) is some(:sectional | :final) { return true }
+    earlier = @events[back].item.pitch else continue
+    marking = by_steps.get((height(pitch) - height(earlier)).abs()) else return true
+    return marking is :marked or (marking is :across_octaves and pitch.octave != earlier.octave)
+  }
+
+  true
+}
+
+fn height(pitch: Pitch) -> Int { 7 * Int(pitch.octave) + Int(pitch.letter) }
+
+fn expect_agreement(style: Style, events: [Event]) {
+  expect transcribe(style, events) == Model { style, events }.lines()
+}
+
+test "the library writes what the model does, with the standard signs" (
+  melody: Melody,
+  key: Key,
+  spare: Spare,
+) {
+  expect_agreement(standard_style(12 + spare, key), melody.events(key))
+}
+
+test "and with any signs and rules" (melody: Melody, plan: Plan) {
+  expect_agreement(plan.style(), melody.events(plan.key))
+}
+
+// Few generated measures are longer than a line.
+test "and where measures run over several lines" (melody: Melody, plan: Plan, period: u8) {
+  var events = melody.events(plan.key)
+  for at, edit event in events {
+    if (at + 1) % (Int(period) + 1) != 0 { event.bar = none }
+  }
+
+  expect_agreement(plan.style(), events)
+}
+
+// With one cell to an item, a measure comes as near as it can to the most items that a line holds.
+test "and for a measure of each length, up to several lines" {
+  var style = standard_style(14)
+  style.signs.hyphen = List.filled(each(1..=4), u8('-'))
+  sound = item(each("r", "c4"))
+  bar = each(Bar.all)
+  for count in 0..60 {
+    last = Event { item: sound, bar }
+    measure = List.filled(count, Event { item: sound, bar: none }) + [last]
+    expect_agreement(style, [Event { item: item("r"), bar: :single }] + measure + measure)
+  }
+}
