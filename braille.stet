@@ -28,8 +28,10 @@ spec fn Writer.returned(self) -> [Line] { @scribe.handed_over }
 // The items that have been pushed, and haven't come back yet.
 spec fn Writer.held(self) -> [Item] { @scribe.held() + @waiting }
 
-// Refuses a style in which some melody couldn't be written, or couldn't be read back.
+// Refuses a style in which some melody couldn't be written, or couldn't be read back, and accepts
+// any other.
 export fn Writer.new(take style: Style) -> Writer fails BadStyle {
+  claim succeeds == style.is_valid()
   claim if succeeds { result.scribe.style == style }
   claim if succeeds { result.held() == [] and result.returned() == [] }
 

@@ -169,3 +169,15 @@ pub proof fn octave_sign_is_left_out_when_implied(
   claim rules.needs_sign(previous, pitch)
     == (implied_octave(rules, previous, pitch.letter) != pitch.octave)
 }
+
+// Rules are refused exactly when they leave some letter unmarked in two octaves.
+pub proof fn refused_rules_are_ambiguous(rules: IntervalRules) {
+  claim (rules.find_ambiguity() is not none)
+    == any from: Letter, letter: Letter { is_unmarked_twice(rules, from, letter) }
+}
+
+spec fn is_unmarked_twice(rules: IntervalRules, from: Letter, letter: Letter) -> Bool {
+  previous = Pitch { letter: from, alteration: :natural, octave: 4 }
+  is_unmarked(rules, previous, letter, 4)
+    and (is_unmarked(rules, previous, letter, 3) or is_unmarked(rules, previous, letter, 5))
+}

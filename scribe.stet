@@ -49,6 +49,7 @@ pub type Scribe {
   claim every method except [take_lines] { @handed_over == old @handed_over }
 
 pub fn Scribe.new(take style: Style) -> Scribe fails BadStyle {
+  claim succeeds == style.is_valid()
   claim if succeeds { result.held() == [] and result.handed_over == [] }
 
   style.check()

@@ -159,3 +159,13 @@ pub fn SignTables.is_confusable(self, sign: Sign, other: Sign) -> Bool {
 
   (sign.may_end_line() and other.may_end_line()) or (sign is not :hyphen and other is not :hyphen)
 }
+
+// Tables are never refused if each sign has cells, and none begins another.
+pub proof fn prefix_free_tables_are_distinct(tables: SignTables) {
+  require every sign: Sign { not tables.cells(sign).is_empty() }
+  require every sign: Sign, other: Sign {
+    other == sign or not tables.cells(sign).is_prefix_of(tables.cells(other))
+  }
+
+  claim tables.are_distinct()
+}

@@ -62,7 +62,7 @@ pub spec fn Style.is_valid(self) -> Bool {
 
 // Fails unless any melody can be written in this style and read back.
 pub fn Style.check(self) fails BadStyle {
-  claim if succeeds { @is_valid() }
+  claim succeeds == @is_valid()
 
   @signs.check() catch problem { fail BadStyle.bad_tables(problem) }
 
@@ -70,35 +70,41 @@ pub fn Style.check(self) fails BadStyle {
     fail :ambiguous_intervals(interval, inversion)
   }
 
-  least = least_width(@signs)
+  least = @least_width()
   if @width < least { fail :too_narrow(least) }
 }
 
 // Returns the room for the widest note or rest, with all its signs and whatever ends its line.
-fn least_width(tables: SignTables) -> Int {
-  note = widest(tables, sign => sign is :accidental(_))
-    + widest(tables, sign => sign is :octave(_))
-    + widest(tables, sign => sign is :note(_, _))
+fn Style.least_width(self) -> Int {
+  claim (result <= @width) == @holds_any_item()
 
-  rest = widest(tables, sign => sign is :rest(_))
-  ending = widest(tables, sign => sign is :hyphen | :sectional_bar | :final_bar)
-  max(note, rest) + max_dots * tables.dot.size + ending
+  tables = @signs
+  accidental = widest(tables, :accidental(:natural), sign => sign is :accidental(_))
+  octave = widest(tables, :octave(0), sign => sign is :octave(_))
+  note = widest(tables, :note(:whole_or_16th, :c), sign => sign is :note(_, _))
+  rest = widest(tables, :rest(:whole_or_16th), sign => sign is :rest(_))
+  ending = widest(tables, :hyphen, sign => sign is :hyphen | :sectional_bar | :final_bar)
+  signed_note = tables.cells(accidental).size + tables.cells(octave).size + tables.cells(note).size
+  max(signed_note, tables.cells(rest).size) + max_dots * tables.dot.size + tables.cells(ending).size
 }
 
-fn widest(tables: SignTables, is_wanted: pure fn(Sign) -> Bool) -> Size {
+// Returns the widest sign of a kind, of which `example` is one.
+fn widest(tables: SignTables, example: Sign, is_of_kind: pure fn(Sign) -> Bool) -> Sign {
+  claim result == example or is_of_kind(result)
   claim every sign: Sign {
-    if is_wanted(sign) { tables.cells(sign).size <= result }
+    if is_of_kind(sign) { tables.cells(sign).size <= tables.cells(result).size }
   }
 
   proof all_signs_are_listed()
-  var most: Size = 0
+  var best = example
   for at, sign in all_signs {
+    invariant best == example or is_of_kind(best)
     invariant every done in all_signs[..at] {
-      if is_wanted(done) { tables.cells(done).size <= most }
+      if is_of_kind(done) { tables.cells(done).size <= tables.cells(best).size }
     }
 
-    if is_wanted(sign) { most = max(most, tables.cells(sign).size) }
+    if is_of_kind(sign) and tables.cells(sign).size > tables.cells(best).size { best = sign }
   }
 
-  most
+  best
 }
