@@ -1,7 +1,8 @@
 // What it means for lines to read back. This reader is here so that claims can use it, and is never
 // built. It works out octaves and accidentals for itself, and not with the code that chose them.
 //
-// It's strict: it gives up, by returning none, wherever a person might be unsure.
+// It's strict: it gives up, by returning none, wherever a person might be unsure, and at any sign
+// that it could have done without. refusals.stet proves that it does.
 
 import ./accidentals { InForce }
 import ./line { Line }
@@ -88,20 +89,37 @@ pub spec fn Reader.read_sign(self, style: Style, sign: Sign) -> Reader? {
 }
 
 pub spec fn Reader.read_note(self, style: Style, shape: Shape, letter: Letter) -> Reader? {
+  pitch = try @pitch_of(style, letter)
+  if @has_needless_sign(style, letter) { return none }
+  is_usual = pitch.alteration == signature(style.key, letter)
+  var in_force = @in_force
+  in_force[height(letter, pitch.octave)] = if is_usual {
+    :as_in_key
+  } else {
+    :altered(pitch.alteration)
+  }
+
+  heard = @heard + [Sound { pitch, shape, dots: 0 }]
+  Reader { ..self, heard, previous: pitch, in_force, accidental: none, octave: none }
+}
+
+// The pitch that this letter would have if it came next.
+pub spec fn Reader.pitch_of(self, style: Style, letter: Letter) -> Pitch? {
   octave = @octave else try implied_octave(style.intervals, try @previous, letter)
-  position = height(letter, octave)
-  usual = signature(style.key, letter)
-  alteration = @accidental else match @in_force[position] {
-    :as_in_key => usual
+  alteration = @accidental else match @in_force[height(letter, octave)] {
+    :as_in_key => signature(style.key, letter)
     :altered(earlier) => earlier
     :in_doubt => return none
   }
 
-  var in_force = @in_force
-  in_force[position] = if alteration == usual { :as_in_key } else { :altered(alteration) }
-  pitch = Pitch { letter, alteration, octave }
-  heard = @heard + [Sound { pitch, shape, dots: 0 }]
-  Reader { ..self, heard, previous: pitch, in_force, accidental: none, octave: none }
+  Pitch { letter, alteration, octave }
+}
+
+// The letter would have the same pitch without its accidental, or without its octave sign.
+pub spec fn Reader.has_needless_sign(self, style: Style, letter: Letter) -> Bool {
+  pitch = @pitch_of(style, letter)
+  (@accidental is not none and Reader { ..self, accidental: none }.pitch_of(style, letter) == pitch)
+    or (@octave is not none and Reader { ..self, octave: none }.pitch_of(style, letter) == pitch)
 }
 
 // On the line after a hyphen, the reader trusts no accidental from before it.
