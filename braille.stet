@@ -2,6 +2,7 @@
 
 must not panic
 
+import ./layout { first_note_is_marked, links_are_right }
 import ./line { Line, linked_items }
 import ./music { Bar, Item, Length, Pitch }
 import ./reading { reads_back }
@@ -13,6 +14,8 @@ import ./style { BadStyle, Style }
 pub type Writer { scribe: Scribe, waiting: List<Item> = [] }
   // The lines so far can be read back, and none that's finished is being kept.
   claim reads_back(@scribe.style, @returned()) and @scribe.finished.is_empty()
+  claim every line in @returned() { links_are_right(@scribe.style.signs, line) }
+  claim every line in @returned() { first_note_is_marked(@scribe.style.signs, line) }
   claim every method { @scribe.style == old @scribe.style }
 
 // Braille can't show a measure with nothing in it. Push a rest, or leave out the bar line.
@@ -78,6 +81,9 @@ export fn Writer.finish(take self) -> List<Line> {
   claim every line in result { line.cells.size <= (old @scribe).style.width }
   claim linked_items(result) == (old self).held()
   claim reads_back((old @scribe).style, (old self).returned() + result)
+  claim every line in result { links_are_right((old @scribe).style.signs, line) }
+
+  claim every line in result { first_note_is_marked((old @scribe).style.signs, line) }
 
   Writer { scribe: unfinished, waiting } = take self
   var scribe = unfinished

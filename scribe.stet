@@ -3,10 +3,14 @@
 
 must not panic
 
-part proofs/scribe
+part proofs/scribe, proofs/layout
 
 import ./accidentals { Accidentals }
 import ./context { Context }
+import ./layout {
+  dot_cells, first_note_is_marked, has_octave_sign, is_abbreviated, is_written_out, links_are_right,
+  own_cells, points_at,
+}
 import ./line { Line, Link, linked_items }
 import ./music { Bar, Item }
 import ./reading {
@@ -40,6 +44,10 @@ pub type Scribe {
   claim @style.is_valid()
   claim reads_back(@style, @handed_over + @finished)
   claim @draft.earlier == @handed_over + @finished and @draft.is_sound(@style)
+  claim @draft.is_linked(@style.signs)
+  claim every line in @handed_over + @finished {
+    links_are_right(@style.signs, line) and first_note_is_marked(@style.signs, line)
+  }
   claim every line in @finished { line.cells.size <= @style.width }
 
   // There's always room to end the line.
@@ -161,6 +169,7 @@ fn Draft.is_repeated_by(self, items: [Item]) -> Bool {
 fn Draft.begin_measure(edit self, style: Style) {
   proved require style.is_valid(), @is_sound(style), not @is_in_measure
   claim @is_followed(style)
+  claim @cells == old @cells + if (old @cells).is_empty() { [] } else { style.signs.space }
   claim @room(style) == (old self).room(style)
   claim @signs.is_empty() or @signs.last() == :space
   claim if old @measure_start is some(start) {
@@ -173,7 +182,8 @@ fn Draft.begin_measure(edit self, style: Style) {
 }
 
 fn Draft.write(edit self, style: Style, item: Item) {
-  proved require style.is_valid(), @is_sound(style)
+  proved require style.is_valid(), @is_sound(style), @is_linked(style.signs)
+  claim @is_linked(style.signs)
   claim @is_sound(style) and @ends_with_item() and @earlier == old @earlier
   claim @room(style) == (old self).room(style) - (old @context).size_of(style, item)
   claim @context == (old @context).after(style, item) and @is_in_measure
@@ -185,6 +195,7 @@ fn Draft.write(edit self, style: Style, item: Item) {
   spec before = self
   for at, sign in signs {
     invariant @cells.size == start + style.signs.spelled(signs[..at]).size
+    invariant @cells == before.cells + style.signs.spelled(signs[..at])
 
     @put(style.signs, sign)
   }
@@ -192,11 +203,15 @@ fn Draft.write(edit self, style: Style, item: Item) {
   @links.push(Link { item, start, end: @cells.size })
   @context = @context.after(style, item)
   proof item_is_followed(style, before, self, item)
+  proof item_is_written_out(style, before.context, @cells, @links[@links.size - 1])
+  proof links_outlast(style.signs, old @cells, @cells, old @links)
 }
 
 // The measure ends on the same note as the one before, so the context needs no change.
 fn Draft.write_repeat(edit self, style: Style, items: [Item]) {
   proved require style.is_valid(), @is_sound(style), @is_repeated_by(items), not items.is_empty()
+  proved require @is_linked(style.signs)
+  claim @is_linked(style.signs)
   claim @is_followed(style) and @ends_with_item() and @is_in_measure
   claim @items() == (old self).items() + items
   claim @room(style) == (old self).room(style) - style.signs.repeat.size
@@ -205,10 +220,13 @@ fn Draft.write_repeat(edit self, style: Style, items: [Item]) {
   start = @cells.size
   @put(style.signs, :repeat)
   for item in items { @links.push(Link { item, start, end: @cells.size }) }
+  proof links_outlast(style.signs, old @cells, @cells, old @links)
 }
 
 fn Draft.end_measure(edit self, style: Style, bar: Bar) {
   proved require style.is_valid(), @is_followed(style), @is_in_measure, @ends_with_item()
+  proved require @is_linked(style.signs)
+  claim @is_linked(style.signs)
   claim @is_sound(style) and not @is_in_measure
   claim @cells.size == (old @cells).size + bar_size(style.signs, bar)
 
@@ -222,14 +240,20 @@ fn Draft.end_measure(edit self, style: Style, bar: Bar) {
 
   @context.accidentals = Accidentals {}
   @is_in_measure = false
+  proof links_outlast(style.signs, old @cells, @cells, @links)
 }
 
 // Returns the line, and starts the next.
 fn Draft.end_line(edit self, style: Style) -> Line {
   proved require style.is_valid(), @is_sound(style), not @links.is_empty()
+  proved require @is_linked(style.signs)
+  claim @is_linked(style.signs)
+  claim links_are_right(style.signs, result)
+  claim first_note_is_marked(style.signs, result)
   claim @is_sound(style) and @earlier == old @earlier + [result]
 
   if @is_in_measure { @put(style.signs, :hyphen) }
+  proof links_outlast(style.signs, old @cells, @cells, @links)
   proof split_undoes_spelling(style.signs, @signs)
   spec reader = @reader(style)
   @context = Context { previous: none, accidentals: @context.accidentals.on_next_line() }

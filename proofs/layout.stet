@@ -1,0 +1,63 @@
+// Why a scribe's links are right. Cells are only ever added to a line, which leaves the earlier
+// links as they were.
+
+part of scribe
+
+spec fn Draft.line(self) -> Line { Line { cells: @cells, links: @links } }
+
+// The links so far are right, and the next note gets an octave sign if it's the line's first.
+spec fn Draft.is_linked(self, tables: SignTables) -> Bool {
+  links_are_right(tables, @line())
+    and first_note_is_marked(tables, @line())
+    and (@context.previous is none or @links.any(link => link.item.pitch is not none))
+}
+
+proof fn links_outlast(tables: SignTables, cells: [Cell], longer: [Cell], links: [Link]) {
+  require cells.is_prefix_of(longer)
+  claim every link in links {
+    (if is_written_out(tables, cells, link) { is_written_out(tables, longer, link) })
+      and (if is_abbreviated(tables, cells, link) { is_abbreviated(tables, longer, link) })
+      and (if has_octave_sign(tables, cells, link) { has_octave_sign(tables, longer, link) })
+  } by {
+    link_outlasts(tables, cells, longer, link)
+  }
+}
+
+proof fn link_outlasts(tables: SignTables, cells: [Cell], longer: [Cell], link: Link) {
+  require cells.is_prefix_of(longer)
+  claim if is_written_out(tables, cells, link) { is_written_out(tables, longer, link) }
+  claim if is_abbreviated(tables, cells, link) { is_abbreviated(tables, longer, link) }
+  claim if has_octave_sign(tables, cells, link) { has_octave_sign(tables, longer, link) }
+
+  prove if link.start <= link.end <= cells.size {
+    longer[link.start..link.end] == cells[link.start..link.end]
+  }
+}
+
+// The signs that are chosen for an item spell its own cells.
+proof fn item_is_written_out(style: Style, context: Context, cells: [Cell], link: Link) {
+  require points_at(cells, link, style.signs.spelled(context.signs_for(style, link.item)))
+  claim is_written_out(style.signs, cells, link)
+  claim if context.previous is none { has_octave_sign(style.signs, cells, link) }
+
+  item = link.item
+  signs = context.signs_for(style, item)
+  count = signs.size - item.length.dots
+  accidental = item.pitch is some(pitch) and context.accidentals.needs_sign(style.key, pitch)
+  octave = if item.pitch is some(pitch) {
+    style.intervals.needs_sign(context.previous, pitch)
+  } else {
+    true
+  }
+
+  dots_are_spelled(style.signs, signs, count)
+  prove style.signs.spelled(signs) == own_cells(style.signs, item, accidental, octave) by {
+    unfold style.signs.spelled(signs[..count]) 4
+  }
+}
+
+proof fn dots_are_spelled(tables: SignTables, signs: [Sign], count: Int) {
+  require 0 <= count <= signs.size, every sign in signs[count..] { sign is :dot }
+  claim tables.spelled(signs)
+    == tables.spelled(signs[..count]) + dot_cells(tables, signs.size - count)
+}
