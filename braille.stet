@@ -2,7 +2,7 @@
 
 must not panic
 
-import ./layout { first_note_is_marked, links_are_right }
+import ./layout { closed, first_note_is_marked, is_open, links_are_right, no_bars, shows_bars }
 import ./line { Line, linked_items }
 import ./music { Bar, Item, Length, Pitch }
 import ./reading { reads_back }
@@ -16,6 +16,7 @@ pub type Writer { scribe: Scribe, waiting: List<Item> = [] }
   claim reads_back(@scribe.style, @returned()) and @scribe.finished.is_empty()
   claim every line in @returned() { links_are_right(@scribe.style.signs, line) }
   claim every line in @returned() { first_note_is_marked(@scribe.style.signs, line) }
+  claim is_open(@bars()) == not @waiting.is_empty()
   claim every method { @scribe.style == old @scribe.style }
 
 // Braille can't show a measure with nothing in it. Push a rest, or leave out the bar line.
@@ -31,12 +32,17 @@ spec fn Writer.returned(self) -> [Line] { @scribe.handed_over }
 // The items that have been pushed, and haven't come back yet.
 spec fn Writer.held(self) -> [Item] { @scribe.held() + @waiting }
 
+// The bar line that was pushed after each item, if any, from the start of the melody.
+spec fn Writer.bars(self) -> [Bar?] { @scribe.bars() + no_bars(@waiting) }
+
 // Refuses a style in which some melody couldn't be written, or couldn't be read back, and accepts
 // any other.
 export fn Writer.new(take style: Style) -> Writer fails BadStyle {
   claim succeeds == style.is_valid()
   claim if succeeds { result.scribe.style == style }
-  claim if succeeds { result.held() == [] and result.returned() == [] }
+  claim if succeeds {
+    result.held() == [] and result.returned() == [] and result.bars() == []
+  }
 
   Writer { scribe: Scribe(style) }
 }
@@ -45,6 +51,7 @@ export fn Writer.new(take style: Style) -> Writer fails BadStyle {
 export fn Writer.push_note(edit self, id: u64, pitch: Pitch, length: Length) -> List<Line> {
   claim every line in result { line.cells.size <= @scribe.style.width }
   claim linked_items(result) + @held() == (old self).held() + [Item { id, pitch, length }]
+  claim @bars() == (old self).bars() + [none]
   claim @returned() == (old self).returned() + result
 
   @push(Item { id, pitch, length })
@@ -54,6 +61,7 @@ export fn Writer.push_note(edit self, id: u64, pitch: Pitch, length: Length) -> 
 export fn Writer.push_rest(edit self, id: u64, length: Length) -> List<Line> {
   claim every line in result { line.cells.size <= @scribe.style.width }
   claim linked_items(result) + @held() == (old self).held() + [Item { id, pitch: none, length }]
+  claim @bars() == (old self).bars() + [none]
   claim @returned() == (old self).returned() + result
 
   @push(Item { id, pitch: none, length })
@@ -61,7 +69,8 @@ export fn Writer.push_rest(edit self, id: u64, length: Length) -> List<Line> {
 
 // Ends a measure. If that fails, nothing has changed.
 export fn Writer.push_bar(edit self, bar: Bar) -> List<Line> fails EmptyMeasure {
-  claim fails == (old @waiting).is_empty()
+  claim succeeds == is_open((old self).bars())
+  claim @bars() == closed((old self).bars(), bar)
   claim if fails { identical(self, old self) }
   claim if succeeds {
     every line in result { line.cells.size <= @scribe.style.width }
@@ -84,6 +93,11 @@ export fn Writer.finish(take self) -> List<Line> {
   claim every line in result { links_are_right((old @scribe).style.signs, line) }
 
   claim every line in result { first_note_is_marked((old @scribe).style.signs, line) }
+  claim shows_bars(
+    (old @scribe).style.signs,
+    (old self).returned() + result,
+    closed((old self).bars(), :single),
+  )
 
   Writer { scribe: unfinished, waiting } = take self
   var scribe = unfinished
@@ -94,6 +108,7 @@ export fn Writer.finish(take self) -> List<Line> {
 
 fn Writer.push(edit self, item: Item) -> List<Line> {
   claim linked_items(result) + @held() == (old self).held() + [item]
+  claim @bars() == (old self).bars() + [none]
   claim @returned() == (old self).returned() + result
 
   @waiting.push(item)
@@ -105,6 +120,7 @@ fn Writer.push(edit self, item: Item) -> List<Line> {
     count = @waiting.size - tail_size(@scribe.style)
     for at, earlier in @waiting[..count] {
       invariant @scribe.held() == (old @scribe).held() + @waiting[..at]
+      invariant @scribe.bars() == (old @scribe).bars() + no_bars(@waiting[..at])
 
       @scribe.write(earlier, none)
     }
@@ -117,13 +133,18 @@ fn Writer.push(edit self, item: Item) -> List<Line> {
 
 // The last few items of a measure may fit on a line where the first of them and a hyphen wouldn't.
 // Returns how many that can be.
-fn tail_size(style: Style) -> Size { style.signs.hyphen.size }
+fn tail_size(style: Style) -> Size {
+  claim if style.is_valid() { 0 < result <= style.width }
+
+  style.signs.cells(:hyphen).size
+}
 
 // Writes a measure, or the rest of one. It starts a new line if it doesn't fit on this one, and is
 // divided only if it doesn't fit there either.
 fn write_measure(edit scribe: Scribe, items: [Item], bar: Bar) {
   require not items.is_empty()
   claim scribe.held() == (old scribe).held() + items
+  claim scribe.bars() == (old scribe).bars() + closed(no_bars(items), bar)
 
   if not scribe.is_in_measure() {
     if scribe.try_repeat(items, bar) or scribe.try_whole(items, bar) { return }
@@ -132,6 +153,8 @@ fn write_measure(edit scribe: Scribe, items: [Item], bar: Bar) {
 
   if scribe.try_whole(items, bar) { return }
   for at, item in items {
+    invariant scribe.bars() == (old scribe).bars() + closed(no_bars(items), bar)[..at]
+
     if items.size - at <= tail_size(scribe.style) and scribe.try_whole(items[at..], bar) { return }
     scribe.write(item, if at == items.size - 1 { bar } else { none })
   }

@@ -2,7 +2,7 @@
 // looks signs up in the tables for itself, and owes nothing to the reader in reading.stet.
 
 import ./line { Line, Link }
-import ./music { Item }
+import ./music { Bar, Item }
 import ./signs { Cell, SignTables }
 
 // Each link points at all of its item's signs, side by side in this line, or at a repeat sign.
@@ -16,6 +16,74 @@ pub spec fn links_are_right(tables: SignTables, line: Line) -> Bool {
 pub spec fn first_note_is_marked(tables: SignTables, line: Line) -> Bool {
   first = line.links.first_where(link => link.item.pitch is not none) else return true
   has_octave_sign(tables, line.cells, first)
+}
+
+// `bars` has an entry for each item of the lines, which is the bar line after it, if any.
+pub spec fn shows_bars(tables: SignTables, lines: [Line], bars: [Bar?]) -> Bool {
+  line = lines.last() else return bars.is_empty()
+  count = bars.size - line.links.size
+  count >= 0
+    and line_shows_bars(tables, line, bars[count..])
+    and shows_bars(tables, lines[..lines.size - 1], bars[..count])
+}
+
+// Outside its links, the line has just these bar lines, and a hyphen if it ends inside a measure.
+// So no accidental, octave sign or dot is left outside its note's link, or on another line.
+pub spec fn line_shows_bars(tables: SignTables, line: Line, bars: [Bar?]) -> Bool {
+  opaque
+
+  last = line.links.last() else return false
+  links_are_joined(tables, line, bars) and match bars[bars.size - 1] {
+    none => is_written_out(tables, line.cells, last) and ends_in(line.cells, last, tables.hyphen)
+    some(bar) => ends_in(line.cells, last, bar_cells(tables, bar))
+  }
+}
+
+pub spec fn links_are_joined(tables: SignTables, line: Line, bars: [Bar?]) -> Bool {
+  links = line.links
+  bars.size == links.size
+    and (links.is_empty() or links[0].start == 0)
+    and every at in 1..links.size {
+      is_joined(tables, line.cells, links[at - 1], bars[at - 1], links[at])
+    }
+}
+
+// A measure's items are either side by side, or all share one repeat sign.
+pub spec fn is_joined(
+  tables: SignTables,
+  cells: [Cell],
+  link: Link,
+  bar: Bar?,
+  next: Link,
+) -> Bool {
+  opaque
+
+  if bar is some(kind) {
+    spans(cells, link.end, next.start, bar_cells(tables, kind) + tables.space)
+  } else if next.start == link.end {
+    is_written_out(tables, cells, link) and is_written_out(tables, cells, next)
+  } else {
+    is_abbreviated(tables, cells, link) and next.start == link.start and next.end == link.end
+  }
+}
+
+pub spec fn bar_cells(tables: SignTables, bar: Bar) -> [Cell] {
+  match bar {
+    :single => []
+    :sectional => tables.sectional_bar
+    :final => tables.final_bar
+  }
+}
+
+// The entries of `bars` for items that have no bar line after them.
+pub spec fn no_bars(items: [Item]) -> [Bar?] { items.map(_ => none) }
+
+// Says whether the last item has no bar line after it yet.
+pub spec fn is_open(bars: [Bar?]) -> Bool { not bars.is_empty() and bars[bars.size - 1] is none }
+
+// Puts a bar line after the last item, unless it has one.
+pub spec fn closed(bars: [Bar?], bar: Bar) -> [Bar?] {
+  if is_open(bars) { bars[..bars.size - 1] + [some(bar)] } else { bars }
 }
 
 pub spec fn is_written_out(tables: SignTables, cells: [Cell], link: Link) -> Bool {
@@ -41,7 +109,15 @@ pub spec fn is_abbreviated(tables: SignTables, cells: [Cell], link: Link) -> Boo
 }
 
 pub spec fn points_at(cells: [Cell], link: Link, expected: [Cell]) -> Bool {
-  link.start <= link.end <= cells.size and cells[link.start..link.end] == expected
+  spans(cells, link.start, link.end, expected)
+}
+
+pub spec fn ends_in(cells: [Cell], last: Link, expected: [Cell]) -> Bool {
+  spans(cells, last.end, cells.size, expected)
+}
+
+pub spec fn spans(cells: [Cell], start: Int, end: Int, expected: [Cell]) -> Bool {
+  0 <= start <= end <= cells.size and cells[start..end] == expected
 }
 
 // An item's cells, with or without each of the two signs that a note may have before it.

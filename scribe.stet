@@ -8,8 +8,9 @@ part proofs/scribe, proofs/layout
 import ./accidentals { Accidentals }
 import ./context { Context }
 import ./layout {
-  dot_cells, first_note_is_marked, has_octave_sign, is_abbreviated, is_written_out, links_are_right,
-  own_cells, points_at,
+  bar_cells, closed, dot_cells, ends_in, first_note_is_marked, has_octave_sign, is_abbreviated,
+  is_joined, is_written_out, line_shows_bars, links_are_joined, links_are_right, no_bars, own_cells,
+  points_at, shows_bars,
 }
 import ./line { Line, Link, linked_items }
 import ./music { Bar, Item }
@@ -33,6 +34,9 @@ type Draft {
   // The signs that `cells` spells, and all the lines before this one.
   signs: ProofOnly<List<Sign>> = proof_only([]),
   earlier: ProofOnly<List<Line>> = proof_only([]),
+  // The bar line after each item of this line, and of those before it.
+  bars: ProofOnly<List<Bar?>> = proof_only([]),
+  earlier_bars: ProofOnly<List<Bar?>> = proof_only([]),
 }
 
 pub type Scribe {
@@ -45,6 +49,8 @@ pub type Scribe {
   claim reads_back(@style, @handed_over + @finished)
   claim @draft.earlier == @handed_over + @finished and @draft.is_sound(@style)
   claim @draft.is_linked(@style.signs)
+  claim @draft.is_barred(@style.signs) and @draft.may_go_on(@style.signs)
+  claim shows_bars(@style.signs, @handed_over + @finished, @draft.earlier_bars)
   claim every line in @handed_over + @finished {
     links_are_right(@style.signs, line) and first_note_is_marked(@style.signs, line)
   }
@@ -58,7 +64,9 @@ pub type Scribe {
 
 pub fn Scribe.new(take style: Style) -> Scribe fails BadStyle {
   claim succeeds == style.is_valid()
-  claim if succeeds { result.held() == [] and result.handed_over == [] }
+  claim if succeeds {
+    result.held() == [] and result.handed_over == [] and result.bars() == []
+  }
 
   style.check()
   Scribe { style }
@@ -67,12 +75,16 @@ pub fn Scribe.new(take style: Style) -> Scribe fails BadStyle {
 // The items that have been written, but not yet handed over in a line.
 pub spec fn Scribe.held(self) -> [Item] { linked_items(@finished) + @draft.items() }
 
+// The bar line that was given with each item, from the start of the melody.
+pub spec fn Scribe.bars(self) -> [Bar?] { @draft.earlier_bars + @draft.bars }
+
 pub fn Scribe.is_in_measure(self) -> Bool { @draft.is_in_measure }
 
 // Writes an item, on a new line if it doesn't fit on this one. `bar` is given with the last item of
 // a measure, since the two can't be parted.
 pub fn Scribe.write(edit self, item: Item, bar: Bar?) {
   claim @held() == (old self).held() + [item]
+  claim @bars() == (old self).bars() + [bar]
 
   if not @draft.has_room_for(@style, item, bar) { @end_line() }
   @draft.write(@style, item)
@@ -83,6 +95,7 @@ pub fn Scribe.write(edit self, item: Item, bar: Bar?) {
 pub fn Scribe.try_whole(edit self, items: [Item], bar: Bar) -> Bool {
   require not items.is_empty()
   claim if result { @held() == (old self).held() + items } else { identical(self, old self) }
+  claim if result { @bars() == (old self).bars() + closed(no_bars(items), bar) }
 
   room = @draft.room(@style) - bar_size(@style.signs, bar)
   if not @draft.context.fits(@style, items, room) { return false }
@@ -90,6 +103,7 @@ pub fn Scribe.try_whole(edit self, items: [Item], bar: Bar) -> Bool {
     invariant @draft.context.span(@style, items[at..]) + bar_size(@style.signs, bar)
       <= @draft.room(@style)
     invariant at == 0 or (@draft.is_in_measure and @draft.ends_with_item())
+    invariant @draft.bars == (old @draft).bars + no_bars(items[..at])
 
     @draft.write(@style, item)
   }
@@ -101,6 +115,7 @@ pub fn Scribe.try_whole(edit self, items: [Item], bar: Bar) -> Bool {
 // Writes a measure as the repeat sign if that's allowed and fits, and otherwise returns false.
 pub fn Scribe.try_repeat(edit self, items: [Item], bar: Bar) -> Bool {
   claim if result { @held() == (old self).held() + items } else { identical(self, old self) }
+  claim if result { @bars() == (old self).bars() + closed(no_bars(items), bar) }
 
   size = @style.signs.repeat.size
   if not @draft.is_repeated_by(items) { return false }
@@ -119,6 +134,7 @@ pub fn Scribe.try_repeat(edit self, items: [Item], bar: Bar) -> Bool {
 pub fn Scribe.end_line(edit self) {
   claim @held() == (old self).held() and @draft.items() == []
   claim @draft.room(@style) == @style.width
+  claim @bars() == (old self).bars() and @draft.bars == []
 
   if @draft.links.is_empty() { return }
   @finished.push(@draft.end_line(@style))
@@ -129,6 +145,7 @@ pub fn Scribe.take_lines(edit self) -> List<Line> {
   claim every line in result { line.cells.size <= @style.width }
   claim linked_items(result) + @held() == (old self).held()
   claim @handed_over == old @handed_over + result and @finished == []
+  claim @bars() == (old self).bars()
 
   @handed_over = proof_only(@handed_over + @finished)
   replace(edit @finished, [])
@@ -183,6 +200,8 @@ fn Draft.begin_measure(edit self, style: Style) {
 
 fn Draft.write(edit self, style: Style, item: Item) {
   proved require style.is_valid(), @is_sound(style), @is_linked(style.signs)
+  proved require @is_barred(style.signs), @may_go_on(style.signs)
+  claim @is_barred(style.signs) and @may_go_on(style.signs) and @bars == old @bars + [none]
   claim @is_linked(style.signs)
   claim @is_sound(style) and @ends_with_item() and @earlier == old @earlier
   claim @room(style) == (old self).room(style) - (old @context).size_of(style, item)
@@ -201,16 +220,19 @@ fn Draft.write(edit self, style: Style, item: Item) {
   }
 
   @links.push(Link { item, start, end: @cells.size })
+  @bars = proof_only(@bars + [none])
   @context = @context.after(style, item)
   proof item_is_followed(style, before, self, item)
   proof item_is_written_out(style, before.context, @cells, @links[@links.size - 1])
   proof links_outlast(style.signs, old @cells, @cells, old @links)
+  proof joins_outlast(style.signs, (old self).line(), @cells, old @bars)
 }
 
 // The measure ends on the same note as the one before, so the context needs no change.
 fn Draft.write_repeat(edit self, style: Style, items: [Item]) {
   proved require style.is_valid(), @is_sound(style), @is_repeated_by(items), not items.is_empty()
-  proved require @is_linked(style.signs)
+  proved require @is_linked(style.signs), @is_barred(style.signs)
+  claim @is_barred(style.signs) and @bars == old @bars + no_bars(items)
   claim @is_linked(style.signs)
   claim @is_followed(style) and @ends_with_item() and @is_in_measure
   claim @items() == (old self).items() + items
@@ -220,12 +242,15 @@ fn Draft.write_repeat(edit self, style: Style, items: [Item]) {
   start = @cells.size
   @put(style.signs, :repeat)
   for item in items { @links.push(Link { item, start, end: @cells.size }) }
+  @bars = proof_only(@bars + no_bars(items))
+  proof joins_outlast(style.signs, (old self).line(), @cells, old @bars)
   proof links_outlast(style.signs, old @cells, @cells, old @links)
 }
 
 fn Draft.end_measure(edit self, style: Style, bar: Bar) {
   proved require style.is_valid(), @is_followed(style), @is_in_measure, @ends_with_item()
-  proved require @is_linked(style.signs)
+  proved require @is_linked(style.signs), @is_barred(style.signs)
+  claim @is_barred(style.signs) and @bars == closed(old @bars, bar)
   claim @is_linked(style.signs)
   claim @is_sound(style) and not @is_in_measure
   claim @cells.size == (old @cells).size + bar_size(style.signs, bar)
@@ -240,13 +265,17 @@ fn Draft.end_measure(edit self, style: Style, bar: Bar) {
 
   @context.accidentals = Accidentals {}
   @is_in_measure = false
+  @bars = proof_only(closed(@bars, bar))
+  proof joins_outlast(style.signs, (old self).line(), @cells, old @bars)
   proof links_outlast(style.signs, old @cells, @cells, @links)
 }
 
 // Returns the line, and starts the next.
 fn Draft.end_line(edit self, style: Style) -> Line {
   proved require style.is_valid(), @is_sound(style), not @links.is_empty()
-  proved require @is_linked(style.signs)
+  proved require @is_linked(style.signs), @is_barred(style.signs), @may_go_on(style.signs)
+  claim line_shows_bars(style.signs, result, old @bars) and result.links == old @links
+  claim @bars == [] and @earlier_bars == old @earlier_bars + old @bars
   claim @is_linked(style.signs)
   claim links_are_right(style.signs, result)
   claim first_note_is_marked(style.signs, result)
@@ -254,6 +283,7 @@ fn Draft.end_line(edit self, style: Style) -> Line {
 
   if @is_in_measure { @put(style.signs, :hyphen) }
   proof links_outlast(style.signs, old @cells, @cells, @links)
+  proof joins_outlast(style.signs, (old self).line(), @cells, @bars)
   proof split_undoes_spelling(style.signs, @signs)
   spec reader = @reader(style)
   @context = Context { previous: none, accidentals: @context.accidentals.on_next_line() }
@@ -267,6 +297,8 @@ fn Draft.end_line(edit self, style: Style) -> Line {
   line = Line { cells: replace(edit @cells, []), links: replace(edit @links, []) }
   @signs = proof_only([])
   @earlier = proof_only(@earlier + [line])
+  @earlier_bars = proof_only(@earlier_bars + @bars)
+  @bars = proof_only([])
   line
 }
 

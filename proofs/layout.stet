@@ -12,6 +12,46 @@ spec fn Draft.is_linked(self, tables: SignTables) -> Bool {
     and (@context.previous is none or @links.any(link => link.item.pitch is not none))
 }
 
+// The cells between the links so far, and after the last, are the bar lines that were given.
+spec fn Draft.is_barred(self, tables: SignTables) -> Bool {
+  if not links_are_joined(tables, @line(), @bars) { return false }
+  last = @links.last() else return @cells.is_empty()
+  match @bars[@bars.size - 1] {
+    none => @is_in_measure and last.end == @cells.size
+    some(bar) => not @is_in_measure and ends_in(@cells, last, bar_cells(tables, bar))
+  }
+}
+
+// Only a bar line comes after a repeat sign.
+spec fn Draft.may_go_on(self, tables: SignTables) -> Bool {
+  last = @links.last() else return true
+  not @is_in_measure or is_written_out(tables, @cells, last)
+}
+
+proof fn joins_outlast(tables: SignTables, line: Line, longer: [Cell], bars: [Bar?]) {
+  require line.cells.is_prefix_of(longer), links_are_joined(tables, line, bars)
+  claim every at in 1..line.links.size {
+    is_joined(tables, longer, line.links[at - 1], bars[at - 1], line.links[at])
+  } by {
+    join_outlasts(tables, line.cells, longer, line.links[at - 1], bars[at - 1], line.links[at])
+  }
+}
+
+proof fn join_outlasts(
+  tables: SignTables,
+  cells: [Cell],
+  longer: [Cell],
+  link: Link,
+  bar: Bar?,
+  next: Link,
+) {
+  require cells.is_prefix_of(longer), is_joined(tables, cells, link, bar, next)
+  claim is_joined(tables, longer, link, bar, next)
+
+  link_outlasts(tables, cells, longer, link)
+  link_outlasts(tables, cells, longer, next)
+}
+
 proof fn links_outlast(tables: SignTables, cells: [Cell], longer: [Cell], links: [Link]) {
   require cells.is_prefix_of(longer)
   claim every link in links {
