@@ -19,6 +19,11 @@ pub type Writer { scribe: Scribe, waiting: List<Item> = [] }
   claim is_open(@bars()) == not @waiting.is_empty()
   claim every method { @scribe.style == old @scribe.style }
 
+  // Nothing is written before a measure's bar line, unless it has too many items for any line.
+  claim every method except [push_bar, finish] {
+    if (old @waiting).size < @scribe.style.width { identical(@scribe, old @scribe) }
+  }
+
 // Braille can't show a measure with nothing in it. Push a rest, or leave out the bar line.
 pub type EmptyMeasure {}
 
@@ -78,6 +83,13 @@ export fn Writer.push_bar(edit self, bar: Bar) -> List<Line> fails EmptyMeasure 
 
   claim if succeeds { linked_items(result) + @held() == (old self).held() }
   claim if succeeds { @returned() == (old self).returned() + result }
+
+  // A measure that fits stays on its line, and one that may be abbreviated is.
+  spec before = old @scribe
+  claim if succeeds and before.can_hold(before.span(old @waiting), bar) { result == [] }
+  claim if succeeds and before.may_abbreviate(old @waiting, bar) {
+    result == [] and @scribe.ends_abbreviated()
+  }
 
   if @waiting.is_empty() { fail EmptyMeasure {} }
   write_measure(edit @scribe, @waiting, bar)
@@ -145,6 +157,13 @@ fn write_measure(edit scribe: Scribe, items: [Item], bar: Bar) {
   require not items.is_empty()
   claim scribe.held() == (old scribe).held() + items
   claim scribe.bars() == (old scribe).bars() + closed(no_bars(items), bar)
+  claim if (old scribe).can_hold((old scribe).span(items), bar) {
+    scribe.finished == old scribe.finished
+  }
+
+  claim if (old scribe).may_abbreviate(items, bar) {
+    scribe.finished == old scribe.finished and scribe.ends_abbreviated()
+  }
 
   if not scribe.is_in_measure() {
     if scribe.try_repeat(items, bar) or scribe.try_whole(items, bar) { return }

@@ -86,6 +86,13 @@ pub spec fn closed(bars: [Bar?], bar: Bar) -> [Bar?] {
   if is_open(bars) { bars[..bars.size - 1] + [some(bar)] } else { bars }
 }
 
+// The items from `start` on are all of one measure, and the first of them begins it.
+pub spec fn is_last_measure(bars: [Bar?], start: Int) -> Bool {
+  0 <= start < bars.size
+    and (start == 0 or bars[start - 1] is not none)
+    and every at in start..bars.size - 1 { bars[at] is none }
+}
+
 pub spec fn is_written_out(tables: SignTables, cells: [Cell], link: Link) -> Bool {
   opaque
 

@@ -9,8 +9,8 @@ import ./accidentals { Accidentals }
 import ./context { Context }
 import ./layout {
   bar_cells, closed, dot_cells, ends_in, first_note_is_marked, has_octave_sign, is_abbreviated,
-  is_joined, is_written_out, line_shows_bars, links_are_joined, links_are_right, no_bars, own_cells,
-  points_at, shows_bars,
+  is_joined, is_last_measure, is_open, is_written_out, line_shows_bars, links_are_joined,
+  links_are_right, no_bars, own_cells, points_at, shows_bars,
 }
 import ./line { Line, Link, linked_items }
 import ./music { Bar, Item }
@@ -50,6 +50,7 @@ pub type Scribe {
   claim @draft.earlier == @handed_over + @finished and @draft.is_sound(@style)
   claim @draft.is_linked(@style.signs)
   claim @draft.is_barred(@style.signs) and @draft.may_go_on(@style.signs)
+  claim @draft.knows_measure()
   claim shows_bars(@style.signs, @handed_over + @finished, @draft.earlier_bars)
   claim every line in @handed_over + @finished {
     links_are_right(@style.signs, line) and first_note_is_marked(@style.signs, line)
@@ -78,7 +79,44 @@ pub spec fn Scribe.held(self) -> [Item] { linked_items(@finished) + @draft.items
 // The bar line that was given with each item, from the start of the melody.
 pub spec fn Scribe.bars(self) -> [Bar?] { @draft.earlier_bars + @draft.bars }
 
-pub fn Scribe.is_in_measure(self) -> Bool { @draft.is_in_measure }
+// How many cells the items would take if they were written out next.
+pub spec fn Scribe.span(self, items: [Item]) -> Int { @draft.context.span(@style, items) }
+
+// This line has room for a measure of this many cells, or the rest of one, with its bar line.
+pub spec fn Scribe.can_hold(self, size: Int, bar: Bar) -> Bool {
+  space = if @draft.cells.is_empty() or is_open(@bars()) { 0 } else { @style.signs.space.size }
+  @draft.cells.size + space + size + bar_cells(@style.signs, bar).size <= @style.width
+}
+
+// The measure may be a repeat sign, by the rules in NOTES.md, and this line has room for that.
+pub spec fn Scribe.may_abbreviate(self, items: [Item], bar: Bar) -> Bool {
+  bars = @bars()
+  start = @draft.links.size - items.size
+  start >= 0
+    and is_last_measure(bars, bars.size - items.size)
+    and bars[bars.size - 1] == :single
+    and is_same_music(@draft.links[start..], items)
+    and items.any(item => item.pitch is not none)
+    and @style.signs.repeat.size < @span(items)
+    and @can_hold(@style.signs.repeat.size, bar)
+}
+
+spec fn is_same_music(links: [Link], items: [Item]) -> Bool {
+  links.size == items.size and every at, item in items {
+    links[at].item.pitch == item.pitch and links[at].item.length == item.length
+  }
+}
+
+// The latest item is on this line, as a repeat sign.
+pub spec fn Scribe.ends_abbreviated(self) -> Bool {
+  @draft.links.last() is some(link) and is_abbreviated(@style.signs, @draft.cells, link)
+}
+
+pub fn Scribe.is_in_measure(self) -> Bool {
+  claim result == is_open(@bars())
+
+  @draft.is_in_measure
+}
 
 // Writes an item, on a new line if it doesn't fit on this one. `bar` is given with the last item of
 // a measure, since the two can't be parted.
@@ -96,6 +134,8 @@ pub fn Scribe.try_whole(edit self, items: [Item], bar: Bar) -> Bool {
   require not items.is_empty()
   claim if result { @held() == (old self).held() + items } else { identical(self, old self) }
   claim if result { @bars() == (old self).bars() + closed(no_bars(items), bar) }
+  claim result == (old self).can_hold((old self).span(items), bar)
+  claim @finished == old @finished
 
   room = @draft.room(@style) - bar_size(@style.signs, bar)
   if not @draft.context.fits(@style, items, room) { return false }
@@ -104,6 +144,7 @@ pub fn Scribe.try_whole(edit self, items: [Item], bar: Bar) -> Bool {
       <= @draft.room(@style)
     invariant at == 0 or (@draft.is_in_measure and @draft.ends_with_item())
     invariant @draft.bars == (old @draft).bars + no_bars(items[..at])
+    invariant @draft.knows_measure()
 
     @draft.write(@style, item)
   }
@@ -116,6 +157,8 @@ pub fn Scribe.try_whole(edit self, items: [Item], bar: Bar) -> Bool {
 pub fn Scribe.try_repeat(edit self, items: [Item], bar: Bar) -> Bool {
   claim if result { @held() == (old self).held() + items } else { identical(self, old self) }
   claim if result { @bars() == (old self).bars() + closed(no_bars(items), bar) }
+  claim result == (old self).may_abbreviate(items, bar)
+  claim @finished == old @finished and if result { @ends_abbreviated() }
 
   size = @style.signs.repeat.size
   if not @draft.is_repeated_by(items) { return false }
@@ -126,7 +169,9 @@ pub fn Scribe.try_repeat(edit self, items: [Item], bar: Bar) -> Bool {
   if @draft.context.fits(@style, items, size) { return false }
 
   @draft.write_repeat(@style, items)
+  spec unended = @draft
   @draft.end_measure(@style, bar)
+  proof links_outlast(@style.signs, unended.cells, @draft.cells, @draft.links)
   true
 }
 
@@ -173,6 +218,12 @@ fn Draft.is_repeated_by(self, items: [Item]) -> Bool {
       and @links[start..].map(link => sound_of(link.item)) == items.map(item => sound_of(item))
   }
 
+  claim result
+    == (not @is_in_measure
+      and @measure_start is some(start)
+      and start <= @links.size
+      and is_same_music(@links[start..], items))
+
   start = @measure_start else return false
   if @is_in_measure or @links.size - start != items.size { return false }
   for at, item in items {
@@ -202,6 +253,7 @@ fn Draft.write(edit self, style: Style, item: Item) {
   proved require style.is_valid(), @is_sound(style), @is_linked(style.signs)
   proved require @is_barred(style.signs), @may_go_on(style.signs)
   claim @is_barred(style.signs) and @may_go_on(style.signs) and @bars == old @bars + [none]
+  claim if (old self).knows_measure() { @knows_measure() }
   claim @is_linked(style.signs)
   claim @is_sound(style) and @ends_with_item() and @earlier == old @earlier
   claim @room(style) == (old self).room(style) - (old @context).size_of(style, item)
@@ -233,6 +285,8 @@ fn Draft.write_repeat(edit self, style: Style, items: [Item]) {
   proved require style.is_valid(), @is_sound(style), @is_repeated_by(items), not items.is_empty()
   proved require @is_linked(style.signs), @is_barred(style.signs)
   claim @is_barred(style.signs) and @bars == old @bars + no_bars(items)
+  claim if (old self).knows_measure() { @knows_measure() }
+  claim is_abbreviated(style.signs, @cells, @links[@links.size - 1])
   claim @is_linked(style.signs)
   claim @is_followed(style) and @ends_with_item() and @is_in_measure
   claim @items() == (old self).items() + items
@@ -251,6 +305,8 @@ fn Draft.end_measure(edit self, style: Style, bar: Bar) {
   proved require style.is_valid(), @is_followed(style), @is_in_measure, @ends_with_item()
   proved require @is_linked(style.signs), @is_barred(style.signs)
   claim @is_barred(style.signs) and @bars == closed(old @bars, bar)
+  claim if (old self).knows_measure() { @knows_measure() }
+  claim (old @cells).is_prefix_of(@cells)
   claim @is_linked(style.signs)
   claim @is_sound(style) and not @is_in_measure
   claim @cells.size == (old @cells).size + bar_size(style.signs, bar)

@@ -22,6 +22,20 @@ spec fn Draft.is_barred(self, tables: SignTables) -> Bool {
   }
 }
 
+// `is_in_measure` and `measure_start` agree with the bar lines that were given.
+spec fn Draft.knows_measure(self) -> Bool {
+  bars = @earlier_bars + @bars
+  @is_in_measure == is_open(bars)
+    and if @measure_start is some(start) {
+      is_last_measure(bars, @earlier_bars.size + start)
+        and bars[bars.size - 1] is none | some(:single)
+    } else {
+      @bars.is_empty()
+        or bars[bars.size - 1] is some(:sectional | :final)
+        or (is_open(@earlier_bars) and every at in 0..@bars.size - 1 { @bars[at] is none })
+    }
+}
+
 // Only a bar line comes after a repeat sign.
 spec fn Draft.may_go_on(self, tables: SignTables) -> Bool {
   last = @links.last() else return true
