@@ -144,7 +144,6 @@ pub fn Scribe.try_whole(edit self, items: [Item], bar: Bar) -> Bool {
       <= @draft.room(@style)
     invariant at == 0 or (@draft.is_in_measure and @draft.ends_with_item())
     invariant @draft.bars == (old @draft).bars + no_bars(items[..at])
-    invariant @draft.knows_measure()
 
     @draft.write(@style, item)
   }
@@ -169,9 +168,7 @@ pub fn Scribe.try_repeat(edit self, items: [Item], bar: Bar) -> Bool {
   if @draft.context.fits(@style, items, size) { return false }
 
   @draft.write_repeat(@style, items)
-  spec unended = @draft
   @draft.end_measure(@style, bar)
-  proof links_outlast(@style.signs, unended.cells, @draft.cells, @draft.links)
   true
 }
 
@@ -265,7 +262,6 @@ fn Draft.write(edit self, style: Style, item: Item) {
   signs = @context.signs_for(style, item)
   spec before = self
   for at, sign in signs {
-    invariant @cells.size == start + style.signs.spelled(signs[..at]).size
     invariant @cells == before.cells + style.signs.spelled(signs[..at])
 
     @put(style.signs, sign)
@@ -297,7 +293,6 @@ fn Draft.write_repeat(edit self, style: Style, items: [Item]) {
   @put(style.signs, :repeat)
   for item in items { @links.push(Link { item, start, end: @cells.size }) }
   @bars = proof_only(@bars + no_bars(items))
-  proof joins_outlast(style.signs, (old self).line(), @cells, old @bars)
   proof links_outlast(style.signs, old @cells, @cells, old @links)
 }
 

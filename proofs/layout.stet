@@ -61,9 +61,6 @@ proof fn join_outlasts(
 ) {
   require cells.is_prefix_of(longer), is_joined(tables, cells, link, bar, next)
   claim is_joined(tables, longer, link, bar, next)
-
-  link_outlasts(tables, cells, longer, link)
-  link_outlasts(tables, cells, longer, next)
 }
 
 proof fn links_outlast(tables: SignTables, cells: [Cell], longer: [Cell], links: [Link]) {
@@ -72,19 +69,6 @@ proof fn links_outlast(tables: SignTables, cells: [Cell], longer: [Cell], links:
     (if is_written_out(tables, cells, link) { is_written_out(tables, longer, link) })
       and (if is_abbreviated(tables, cells, link) { is_abbreviated(tables, longer, link) })
       and (if has_octave_sign(tables, cells, link) { has_octave_sign(tables, longer, link) })
-  } by {
-    link_outlasts(tables, cells, longer, link)
-  }
-}
-
-proof fn link_outlasts(tables: SignTables, cells: [Cell], longer: [Cell], link: Link) {
-  require cells.is_prefix_of(longer)
-  claim if is_written_out(tables, cells, link) { is_written_out(tables, longer, link) }
-  claim if is_abbreviated(tables, cells, link) { is_abbreviated(tables, longer, link) }
-  claim if has_octave_sign(tables, cells, link) { has_octave_sign(tables, longer, link) }
-
-  prove if link.start <= link.end <= cells.size {
-    longer[link.start..link.end] == cells[link.start..link.end]
   }
 }
 
