@@ -17,8 +17,13 @@
 4. A note is never separated from its accidental, its octave sign or its dots.
 5. Every note and rest that I push comes back in one link, in order, which points at its cells.
 6. An octave sign or an accidental is written only where the reader needs it.
+7. Every bar line that I push is shown where I pushed it, as the kind that I pushed.
 
 ## Other rules
+**Tables**
+- One sign may begin another only if the very next cell, or the end of the line, tells them apart.
+  Tables that would need a reader to look further ahead are refused.
+
 **Octave signs**
 - An interval is counted by letters from the note before, across any rests. An octave or more is
   always marked, and so is the first note after a double bar.

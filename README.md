@@ -60,20 +60,43 @@ NOTES.md has the rules for breaks, repeats and accidentals.
 
 ## What's proved
 For any melody, and any tables, rules, key and width that `Writer::new` accepts:
-- **The lines read back.** A reader who has only the cells and the style gets every pitch exactly,
-  with every rest and dot, through repeat signs and divided measures. That reader is in reading.stet.
-- **The first note on each line has an octave sign, and a note's own signs are on its line.** The
-  reader carries no octave and no sign from one line to the next, so it would fail otherwise.
+- **The lines read back.** A reader who has only the cells and the style, and starts at the top, gets
+  every pitch exactly, with every rest and dot, through repeat signs and divided measures. That
+  reader is in reading.stet. Like any other, it can't tell a whole note from a 16th.
+- **No sign is needless.** Without its accidental or its octave sign, that reader would get a note
+  wrong or be unsure of it. It's unsure of the octave at a new line and after a double bar, and of an
+  accidental from before a hyphen. refusals.stet proves that it refuses a line with a needless sign,
+  an unmarked first note, or a note parted from its signs.
+- **The first note on each line has an octave sign.**
 - **No line has more cells than the width.**
 - **Each note and rest comes back in exactly one link,** unchanged and in order.
+- **A link points at all of its item's cells, side by side in one line,** and they're the right
+  entries of your tables. In an abbreviated measure, all the links point at one repeat sign.
+- **Each bar line is shown where you pushed it, as the kind that you pushed.** Outside its links, a
+  line has nothing else but a hyphen where a measure is divided. So a note is never separated from
+  its signs. layout.stet states this and the links' cells, without the reader.
+- **`push_bar` keeps a measure on the current line if it fits there,** and abbreviates it if NOTES.md
+  allows that and the repeat sign fits.
+- **`push_bar` is refused exactly when no note or rest has come since the last,** or since the start.
 - **No call panics.**
 
+**`Writer::new` refuses a style only for a reason:** the rules leave some letter unmarked in two
+octaves, the widest note or rest wouldn't fit with the widest ending, a sign is empty, or one sign
+begins another and the next cell may not tell them apart. That last test is the library's own. It's
+proved to be strict enough, and to pass all tables in which no sign begins another.
+
 ## What's only tested
-- That each sign is taken from the right entry of the tables, since the proof's reader looks signs up
-  with the library's own code. Separate readers that know the standard signs check it on generated
-  melodies.
-- That a link's `start` and `end` are right, that no sign is written needlessly, and that a reader can
-  start at any line. The same readers check these.
-- Where lines break, which measures are abbreviated, that bar lines are shown as they were pushed, and
-  that good styles are accepted.
-- The Rust caller. It writes a million notes in about half a second.
+Generated melodies are compared, cell for cell and link for link, with a plain model of NOTES.md
+(model.tests). They're written with the standard signs, and with generated interval rules and signs of
+one to four cells. Separate readers who know the standard signs also read them back
+(proofreading.tests). These and the fixed cases are all that check:
+- That a measure which doesn't fit starts a new line, and where it's divided.
+- That a measure is written out when NOTES.md says so, and how `finish` places an open one.
+- That a reader can start at any line, and that lines keep coming if there are no bar lines.
+- That the standard tables are accepted, and which reason a refusal gives.
+
+The Rust caller is only tested too. It writes a million notes in about half a second.
+
+## What's checked at run time
+An octave, a count of dots, a key and a width are checked against their ranges as each call comes in
+from Rust.
