@@ -30,8 +30,9 @@
 
 **Accidentals**
 - One lasts to the end of its measure, for that letter in that octave only.
-- If a measure is divided while one is in force, the next note of that letter and octave gets a
-  sign, whichever way it goes. That counts as needed, since it lets a reader start at any line.
+- If a measure is divided while one that departs from the key is in force, the next note of that
+  letter and octave gets a sign, whichever way it goes. That counts as needed, since it lets a reader
+  start at any line. One that only went back to the key isn't written again.
 
 **Repeats**
 - A measure with the same pitches and lengths as the one before becomes one repeat sign. Several in a

@@ -58,6 +58,13 @@ test "nor is the rest of a divided measure, however long the measure is" {
     == List<Text>.filled(full_lines, `"?????????---`) + [`"????????????`]
 }
 
+test "after a hyphen, an accidental is written again unless the note had gone back to the key" {
+  rests = "r ".repeat(8)
+  expect braille("f#4 f#4 {rests} f#4", standard_style(12)) == [`%"]]VVVVVVV"`, `V%"]`]
+  expect braille("f#4 f#4 {rests} f4", standard_style(12)) == [`%"]]VVVVVVV"`, `V*"]`]
+  expect braille("f#4 f4 {rests} f4", standard_style(12)) == [`%"]*]VVVVVV"`, `VV"]`]
+}
+
 test "each measure that's the same as the one before is a repeat sign" {
   expect braille("c4 e4 g4 | c4 e4 g4 | c4 e4 g4 | a4 g4 | a4 g4 |]") == [`"?$\ 7 7 [\ 7<K`]
   expect braille("f#4 r | f#4 r | f4 r") == [`%"]V 7 ]V`]
