@@ -63,10 +63,12 @@ For any melody, and any tables, rules, key and width that `Writer::new` accepts:
 - **The lines read back.** A reader who has only the cells and the style, and starts at the top, gets
   every pitch exactly, with every rest and dot, through repeat signs and divided measures. That
   reader is in reading.stet. Like any other, it can't tell a whole note from a 16th.
-- **No sign is needless.** Without its accidental or its octave sign, that reader would get a note
-  wrong or be unsure of it. It's unsure of the octave at a new line and after a double bar, and of an
-  accidental from before a hyphen. refusals.stet proves that it refuses a line with a needless sign,
-  an unmarked first note, or a note parted from its signs.
+- **A reader can start at any line,** and get the same notes without having seen the lines before it,
+  even in the middle of a divided measure. That reader is in starting.stet.
+- **No sign is needless.** Without its accidental or its octave sign, the reader who starts at the top
+  would get a note wrong or be unsure of it. It's unsure of the octave at a new line and after a
+  double bar, and of an accidental from before a hyphen. refusals.stet proves that it refuses a line
+  with a needless sign, an unmarked first note, or a note parted from its signs.
 - **The first note on each line has an octave sign.**
 - **No line has more cells than the width.**
 - **Each note and rest comes back in exactly one link,** unchanged and in order.
@@ -92,7 +94,7 @@ one to four cells. Separate readers who know the standard signs also read them b
 (proofreading.tests). These and the fixed cases are all that check:
 - That a measure which doesn't fit starts a new line, and where it's divided.
 - That a measure is written out when NOTES.md says so, and how `finish` places an open one.
-- That a reader can start at any line, and that lines keep coming if there are no bar lines.
+- That lines keep coming if there are no bar lines.
 - That the standard tables are accepted, and which reason a refusal gives.
 
 The Rust caller is only tested too. It writes a million notes in about half a second.

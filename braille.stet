@@ -7,6 +7,7 @@ import ./line { Line, linked_items }
 import ./music { Bar, Item, Length, Pitch }
 import ./reading { reads_back }
 import ./scribe { Scribe }
+import ./starting { any_line_reads_alone, reads_alone }
 import ./style { BadStyle, Style }
 
 // Writes one melody. Each call returns the lines that it finished, which is often none, since a
@@ -102,6 +103,7 @@ export fn Writer.finish(take self) -> List<Line> {
   claim every line in result { line.cells.size <= (old @scribe).style.width }
   claim linked_items(result) == (old self).held()
   claim reads_back((old @scribe).style, (old self).returned() + result)
+  claim every line in (old self).returned() + result { reads_alone((old @scribe).style, line) }
   claim every line in result { links_are_right((old @scribe).style.signs, line) }
 
   claim every line in result { first_note_is_marked((old @scribe).style.signs, line) }
@@ -115,6 +117,7 @@ export fn Writer.finish(take self) -> List<Line> {
   var scribe = unfinished
   if not waiting.is_empty() { write_measure(edit scribe, waiting, :single) }
   scribe.end_line()
+  proof any_line_reads_alone(scribe.style, scribe.handed_over + scribe.finished)
   scribe.take_lines()
 }
 
