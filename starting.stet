@@ -41,6 +41,7 @@ pub proof fn any_line_reads_alone(style: Style, lines: [Line]) {
     earlier = lines[..lines.size - 1]
     any_line_reads_alone(style, earlier)
     if split(style.signs, line.cells) is some(signs) and proofread(style, earlier) is some(start) {
+      // All that the reader from the top brings to a line is doubt about some accidentals.
       prove keeps_up(Reader {}, start)
       newcomer_keeps_up(style, start, signs)
     }
