@@ -6,7 +6,14 @@
   "under the same tables" includes that key. A change of key is written with accidentals, or by
   starting a new writer.
 - **Which other signs are wanted?** There are none for ties, slurs, tuplets, breves, print repeats or
-  measure numbers, since the spec names none.
+  measure numbers, since the spec names none. So tied notes read as struck twice, and a double bar
+  always ends its measure, even if the score has it in the middle of one.
+- **Should lengths read back too?** The spec asks only for pitches. A half note and two 32nds give the
+  same cells wherever the half comes, and counting the beats can't settle it. Braille has value signs
+  for that, which would need entries in the tables and a rule for when to write them.
+- **May the hyphen be a blank cell?** It's accepted, as the only way to have no hyphen. The pitches
+  still read back, but on paper each divided measure seems to have a bar line that wasn't pushed. The
+  alternative is to refuse a hyphen that's the same as the space.
 - **May a line begin with the repeat sign?** It would stand for a first note that has no octave sign,
   so it may not, and the measure is written out again.
 
@@ -47,5 +54,4 @@
 - Lines aren't padded or indented, and an empty melody has none.
 - Lines keep coming back even if there are no bar lines.
 - `finish` ends an open measure as a single bar line would.
-- The lengths in a measure aren't checked against a meter. As usual in braille, a whole note looks
-  like a 16th, and so on, and no sign is added to tell them apart.
+- The lengths in a measure aren't checked against a meter.

@@ -49,9 +49,11 @@ fn main() -> Result<(), Box<dyn std::error::Error>> {
 
 - **Keep what every call returns.** Any of them may finish lines, and `finish` returns the last.
 - **Push pitches as they sound.** An F sharp is `Sharp` even in G major. Octaves run from 0 to 8,
-  with middle C in 4, and a note or a rest has up to 4 dots.
+  with middle C in 4. They go by the letter, so the B sharp that sounds as middle C is in 3. A note or
+  a rest has up to 4 dots.
 - **Emboss the key signature yourself,** in the heading. The lines rely on it, and don't show it.
-- **A cell is any byte,** such as a dot pattern or Braille ASCII.
+- **A cell is any byte,** such as a dot pattern or Braille ASCII. The library doesn't know which one
+  is blank, so don't use that as the hyphen: on paper, a divided measure would look like two.
 - **`Writer::new` refuses a style** whose signs or intervals a reader could confuse, or whose lines
   can't hold the widest note (12 cells, with the standard signs). After that, only a number out of
   range or a bar line with nothing before it is refused, and the writer carries on as it was.
@@ -62,7 +64,8 @@ NOTES.md has the rules for breaks, repeats and accidentals.
 For any melody, and any tables, rules, key and width that `Writer::new` accepts:
 - **The lines read back.** A reader who has only the cells and the style, and starts at the top, gets
   every pitch exactly, with every rest and dot, through repeat signs and divided measures. That
-  reader is in reading.stet. Like any other, it can't tell a whole note from a 16th.
+  reader is in reading.stet. Lengths don't read back exactly: a whole note looks like a 16th, a half
+  like a 32nd and so on, and no value sign is written to tell them apart.
 - **A reader can start at any line,** and get the same notes without having seen the lines before it,
   even in the middle of a divided measure. That reader is in starting.stet.
 - **No sign is needless.** Without its accidental or its octave sign, the reader who starts at the top
