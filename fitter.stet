@@ -1,0 +1,133 @@
+// Gathers items into measures, and chooses where the lines break.
+
+must not panic
+
+import ./layout { closed, is_open, no_bars, shows_bars }
+import ./line { Line, linked_items }
+import ./music { Bar, Item }
+import ./scribe { Scribe }
+import ./style { BadStyle, Style }
+
+// A measure waits until its size is known.
+pub type Fitter { pub readonly scribe: Scribe, pub readonly waiting: List<Item> = [] }
+  claim is_open(@bars()) == not @waiting.is_empty()
+  claim every method { @scribe.style == old @scribe.style }
+  claim every method except [take_lines] { @scribe.handed_over == old @scribe.handed_over }
+
+  // Nothing is written before a measure's bar line, unless it has too many items for any line.
+  claim every method except [end_measure, finish, take_lines] {
+    if (old @waiting).size < @scribe.style.width { identical(@scribe, old @scribe) }
+  }
+
+pub fn Fitter.new(take style: Style) -> Fitter fails BadStyle {
+  claim succeeds == style.is_valid()
+  claim if succeeds { result.scribe.style == style }
+  claim if succeeds {
+    result.held() == [] and result.scribe.handed_over == [] and result.bars() == []
+  }
+
+  Fitter { scribe: Scribe(style) }
+}
+
+// The items that have been pushed, but not yet handed over in a line.
+pub spec fn Fitter.held(self) -> [Item] { @scribe.held() + @waiting }
+
+// The bar line that was given after each item, if any, from the start of the melody.
+pub spec fn Fitter.bars(self) -> [Bar?] { @scribe.bars() + no_bars(@waiting) }
+
+pub fn Fitter.push(edit self, item: Item) {
+  claim @held() == (old self).held() + [item]
+  claim @bars() == (old self).bars() + [none]
+
+  @waiting.push(item)
+
+  // Each item takes a cell or more, so now the measure can't fit on a line. Writing most of what
+  // there is of it keeps lines coming from a melody that has no bar lines.
+  if @waiting.size > @scribe.style.width {
+    if not @scribe.is_in_measure() { @scribe.end_line() }
+    count = @waiting.size - tail_size(@scribe.style)
+    for at, earlier in @waiting[..count] {
+      invariant @scribe.held() == (old @scribe).held() + @waiting[..at]
+      invariant @scribe.bars() == (old @scribe).bars() + no_bars(@waiting[..at])
+
+      @scribe.write(earlier, none)
+    }
+
+    @waiting.remove_range(0, count)
+  }
+}
+
+pub fn Fitter.end_measure(edit self, bar: Bar) {
+  require not @waiting.is_empty()
+  claim @held() == (old self).held()
+  claim @bars() == closed((old self).bars(), bar)
+
+  // A measure that fits stays on its line, and one that may be abbreviated is.
+  spec before = old @scribe
+  claim if before.can_hold(before.span(old @waiting), bar) { @scribe.finished == before.finished }
+  claim if before.may_abbreviate(old @waiting, bar) {
+    @scribe.finished == before.finished and @scribe.ends_abbreviated()
+  }
+
+  write_measure(edit @scribe, @waiting, bar)
+  @waiting.clear()
+}
+
+// Finishes the last line. A measure that's still open ends as if at a single bar line.
+pub fn Fitter.finish(edit self) {
+  claim @held() == (old self).held() and linked_items(@scribe.finished) == @held()
+  claim shows_bars(
+    @scribe.style.signs,
+    @scribe.handed_over + @scribe.finished,
+    closed((old self).bars(), :single),
+  )
+
+  if not @waiting.is_empty() { @end_measure(:single) }
+  @scribe.end_line()
+}
+
+// Hands over the lines that have been finished since the last call.
+pub fn Fitter.take_lines(edit self) -> List<Line> {
+  claim every line in result { line.cells.size <= @scribe.style.width }
+  claim linked_items(result) + @held() == (old self).held()
+  claim @scribe.handed_over == old @scribe.handed_over + result and @scribe.finished == []
+  claim @bars() == (old self).bars()
+
+  @scribe.take_lines()
+}
+
+// The last few items of a measure may fit on a line where the first of them and a hyphen wouldn't.
+// Returns how many that can be.
+fn tail_size(style: Style) -> Size {
+  claim if style.is_valid() { 0 < result <= style.width }
+
+  style.signs.cells(:hyphen).size
+}
+
+// Writes a measure, or the rest of one. It starts a new line if it doesn't fit on this one, and is
+// divided only if it doesn't fit there either.
+fn write_measure(edit scribe: Scribe, items: [Item], bar: Bar) {
+  require not items.is_empty()
+  claim scribe.held() == (old scribe).held() + items
+  claim scribe.bars() == (old scribe).bars() + closed(no_bars(items), bar)
+  claim if (old scribe).can_hold((old scribe).span(items), bar) {
+    scribe.finished == old scribe.finished
+  }
+
+  claim if (old scribe).may_abbreviate(items, bar) {
+    scribe.finished == old scribe.finished and scribe.ends_abbreviated()
+  }
+
+  if not scribe.is_in_measure() {
+    if scribe.try_repeat(items, bar) or scribe.try_whole(items, bar) { return }
+    scribe.end_line()
+  }
+
+  if scribe.try_whole(items, bar) { return }
+  for at, item in items {
+    invariant scribe.bars() == (old scribe).bars() + closed(no_bars(items), bar)[..at]
+
+    if items.size - at <= tail_size(scribe.style) and scribe.try_whole(items[at..], bar) { return }
+    scribe.write(item, if at == items.size - 1 { bar } else { none })
+  }
+}
