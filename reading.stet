@@ -85,6 +85,7 @@ pub spec fn Reader.read_sign(self, style: Style, sign: Sign) -> Reader? {
       }
     }
     :hyphen => self
+    :tie | :slur | :opening_bracket | :closing_bracket => none
   }
 }
 

@@ -2,7 +2,7 @@
 
 import ./music { Alteration, Bar, Item, Key, Length, Letter, Pitch, Value }
 import ./octaves { IntervalRules }
-import ./signs { Cell, SignTables }
+import ./signs { Cell, PhrasingSigns, SignTables }
 import ./style { Style }
 
 pub fn cells(ascii: Str) -> List<Cell> { copy ascii.bytes }
@@ -11,7 +11,7 @@ fn note_row(ascii: Str) -> [List<Cell>; 7] {
   [[ascii[0]], [ascii[1]], [ascii[2]], [ascii[3]], [ascii[4]], [ascii[5]], [ascii[6]]]
 }
 
-// These are in Braille ASCII.
+// These are in Braille ASCII, and leave out ties and slurs.
 pub fn standard_signs() -> SignTables {
   SignTables {
     notes: [note_row("YZ&=(!)"), note_row("NOPQRST"), note_row(`?:$]\[W`), note_row("DEFGHIJ")],
@@ -27,6 +27,15 @@ pub fn standard_signs() -> SignTables {
   }
 }
 
+pub fn standard_phrasing() -> PhrasingSigns {
+  PhrasingSigns {
+    tie: cells("@C"),
+    slur: cells("C"),
+    opening_bracket: cells(";B"),
+    closing_bracket: cells("^2"),
+  }
+}
+
 pub const standard_intervals = IntervalRules {
   unison: :unmarked,
   second: :unmarked,
@@ -39,6 +48,13 @@ pub const standard_intervals = IntervalRules {
 
 pub fn standard_style(width: Size = 40, key: Key = 0) -> Style {
   Style { signs: standard_signs(), intervals: standard_intervals, key, width }
+}
+
+// The standard style, with the signs for ties and slurs.
+pub fn phrased_style(width: Size = 40, key: Key = 0) -> Style {
+  var style = standard_style(width, key)
+  style.signs.phrasing = standard_phrasing()
+  style
 }
 
 // Reads a pitch such as "c4", "f#5" or "bb3".

@@ -38,6 +38,17 @@ pub data SignTables {
   repeat: List<Cell>,
   // Ends a line whose last measure goes on in the next.
   hyphen: List<Cell>,
+  // Without these, any tie or slur is refused.
+  phrasing: PhrasingSigns? = none,
+}
+
+pub data PhrasingSigns {
+  tie: List<Cell>,
+  // Follows each note of a short slur but the last.
+  slur: List<Cell>,
+  // These go around a long slur.
+  opening_bracket: List<Cell>,
+  closing_bracket: List<Cell>,
 }
 
 // Names an entry of the tables.
@@ -52,6 +63,10 @@ pub type Sign =
   | final_bar
   | repeat
   | hyphen
+  | tie
+  | slur
+  | opening_bracket
+  | closing_bracket
 
 pub const all_signs: List<Sign> = list_signs()
 
@@ -60,9 +75,15 @@ fn list_signs() -> List<Sign> {
   for shape in Shape.all { signs.push(:rest(shape)) }
   for alteration in Alteration.all { signs.push(:accidental(alteration)) }
   for octave in 0..=8 { signs.push(:octave(u8(octave))) }
-  signs + [:dot, :space, :sectional_bar, :final_bar, :repeat, :hyphen]
+  signs += [:dot, :space, :sectional_bar, :final_bar, :repeat, :hyphen]
+  signs + [:tie, :slur, :opening_bracket, :closing_bracket]
 }
 
+pub fn SignTables.has(self, sign: Sign) -> Bool {
+  @phrasing is not none or sign is not :tie | :slur | :opening_bracket | :closing_bracket
+}
+
+// A sign that the tables leave out has no cells.
 pub fn SignTables.cells(self, sign: Sign) -> [Cell] {
   match sign {
     :note(shape, letter) => @notes[Int(shape)][Int(letter)]
@@ -75,6 +96,10 @@ pub fn SignTables.cells(self, sign: Sign) -> [Cell] {
     :final_bar => @final_bar
     :repeat => @repeat
     :hyphen => @hyphen
+    :tie => if @phrasing is some(signs) { signs.tie } else { [] }
+    :slur => if @phrasing is some(signs) { signs.slur } else { [] }
+    :opening_bracket => if @phrasing is some(signs) { signs.opening_bracket } else { [] }
+    :closing_bracket => if @phrasing is some(signs) { signs.closing_bracket } else { [] }
   }
 }
 
@@ -89,23 +114,32 @@ pub proof fn all_signs_are_listed() {
 }
 
 pub fn Sign.may_begin_line(self) -> Bool {
-  self is :accidental(_) | :octave(_) | :note(_, _) | :rest(_)
+  self is :opening_bracket | :accidental(_) | :octave(_) | :note(_, _) | :rest(_)
 }
 
-pub fn Sign.may_end_line(self) -> Bool { self is not :accidental(_) | :octave(_) | :space }
+pub fn Sign.may_end_line(self) -> Bool {
+  self is not :opening_bracket | :accidental(_) | :octave(_) | :space
+}
 
 // Says whether `next` may come straight after this sign, on the same line.
 pub fn Sign.may_precede(self, next: Sign) -> Bool {
   match self {
+    :opening_bracket => next is :accidental(_) | :octave(_) | :note(_, _)
     :accidental(_) => next is :octave(_) | :note(_, _)
     :octave(_) => next is :note(_, _)
-    :note(_, _) | :rest(_) | :dot => next is not :repeat
+    :note(_, _) | :dot => next is not :repeat
+    :rest(_) => next is not :repeat | :slur | :closing_bracket | :tie
+    :slur => next is :tie | :accidental(_) | :octave(_) | :note(_, _) or next.is_break()
+    :closing_bracket => next is :tie or next.may_begin_line() or next.is_break()
+    :tie => next is :opening_bracket | :octave(_) | :note(_, _) or next.is_break()
     :space => next.may_begin_line() or next is :repeat
-    :repeat => next is :space | :sectional_bar | :final_bar
+    :repeat => next is :tie | :space | :sectional_bar | :final_bar
     :sectional_bar | :final_bar => next is :space
     :hyphen => false
   }
 }
+
+fn Sign.is_break(self) -> Bool { self is :space | :sectional_bar | :final_bar | :hyphen }
 
 pub spec fn are_in_order(signs: [Sign]) -> Bool {
   every at in 1..signs.size { signs[at - 1].may_precede(signs[at]) }
@@ -118,7 +152,9 @@ pub type BadTables =
 
 // A line's cells can only be split into signs in one way, as splitting.stet proves.
 pub spec fn SignTables.are_distinct(self) -> Bool {
-  every sign: Sign { not @cells(sign).is_empty() and @is_unmistakable(sign) }
+  every sign: Sign {
+    if @has(sign) { not @cells(sign).is_empty() and @is_unmistakable(sign) }
+  }
 }
 
 pub spec fn SignTables.is_unmistakable(self, sign: Sign) -> Bool {
@@ -132,12 +168,16 @@ pub fn SignTables.check(self) fails BadTables {
   claim succeeds == @are_distinct()
 
   proof all_signs_are_listed()
-  if all_signs.first_where(sign => @cells(sign).is_empty()) is some(sign) { fail :empty_sign(sign) }
+  if all_signs.first_where(sign => @has(sign) and @cells(sign).is_empty()) is some(sign) {
+    fail :empty_sign(sign)
+  }
 
   for at, sign in all_signs {
-    invariant every done in all_signs[..at] { @is_unmistakable(done) }
+    invariant every done in all_signs[..at] {
+      if @has(done) { @is_unmistakable(done) }
+    }
 
-    if @find_confusable(sign) is some(other) { fail :confusable_signs(sign, other) }
+    if @has(sign) and @find_confusable(sign) is some(other) { fail :confusable_signs(sign, other) }
   }
 }
 
@@ -162,9 +202,14 @@ pub fn SignTables.is_confusable(self, sign: Sign, other: Sign) -> Bool {
 
 // Tables are never refused if each sign has cells, and none begins another.
 pub proof fn prefix_free_tables_are_distinct(tables: SignTables) {
-  require every sign: Sign { not tables.cells(sign).is_empty() }
+  require every sign: Sign {
+    if tables.has(sign) { not tables.cells(sign).is_empty() }
+  }
+
   require every sign: Sign, other: Sign {
-    other == sign or not tables.cells(sign).is_prefix_of(tables.cells(other))
+    if tables.has(sign) and other != sign {
+      not tables.cells(sign).is_prefix_of(tables.cells(other))
+    }
   }
 
   claim tables.are_distinct()

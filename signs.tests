@@ -1,4 +1,4 @@
-import ./samples { cells, standard_signs }
+import ./samples { cells, standard_phrasing, standard_signs }
 
 test "the standard tables are accepted" { standard_signs().check() }
 
@@ -29,5 +29,43 @@ test "the hyphen may share its cells only with a sign that never ends a line" {
   SignTables { ..standard_signs(), hyphen: cells("%") }.check()
   expect SignTables { ..standard_signs(), hyphen: cells("'") }.check() fails :confusable_signs(
     :dot, :hyphen,
+  )
+}
+
+fn check_with(phrasing: PhrasingSigns) { SignTables { ..standard_signs(), phrasing }.check() }
+
+test "the signs for ties and slurs are checked like the others" {
+  signs = standard_phrasing()
+  check_with(signs)
+  expect check_with(PhrasingSigns { ..signs, slur: [] }) fails :empty_sign(:slur)
+  expect check_with(PhrasingSigns { ..signs, tie: cells("C") }) fails :confusable_signs(:tie, :slur)
+  expect check_with(PhrasingSigns {
+    ..signs,
+    opening_bracket: cells(";D"),
+  }) fails :confusable_signs(:octave(6), :opening_bracket)
+
+  expect check_with(PhrasingSigns {
+    ..signs,
+    closing_bracket: cells("C@"),
+  }) fails :confusable_signs(:slur, :closing_bracket)
+}
+
+test "one of them may begin another if what's left could never follow it" {
+  signs = standard_phrasing()
+  check_with(PhrasingSigns {
+    ..signs,
+    closing_bracket: cells(each("CV", "C'", "CC", "@CV", "@C%")),
+  })
+
+  check_with(PhrasingSigns { ..signs, closing_bracket: cells(each(";BV", ";B ")) })
+  check_with(PhrasingSigns { ..signs, closing_bracket: cells("VC") })
+}
+
+test "a sign that the tables leave out can't be confused with any" {
+  tables = SignTables { ..standard_signs(), final_bar: cells("DC") }
+  tables.check()
+  expect SignTables { ..tables, phrasing: standard_phrasing() }.check() fails :confusable_signs(
+    :note(:eighth_or_128th, :c),
+    :final_bar,
   )
 }

@@ -43,6 +43,8 @@ pub spec fn Style.has_room_for(self, size: Int) -> Bool {
 // A line has room for any note or rest, with every sign that it could need.
 pub spec fn Style.holds_any_item(self) -> Bool {
   dots = max_dots * @signs.dot.size
+  brackets = max(@signs.cells(:opening_bracket).size, @signs.cells(:closing_bracket).size)
+  phrasing = max(@signs.cells(:slur).size, brackets) + @signs.cells(:tie).size
   every shape: Shape {
     @has_room_for(@signs.cells(:rest(shape)).size + dots)
       and every alteration: Alteration, octave: Octave, letter: Letter {
@@ -51,6 +53,7 @@ pub spec fn Style.holds_any_item(self) -> Bool {
             + @signs.cells(:octave(octave)).size
             + @signs.cells(:note(shape, letter)).size
             + dots
+            + phrasing
         )
       }
   }
@@ -84,7 +87,12 @@ fn Style.least_width(self) -> Int {
   note = widest(tables, :note(:whole_or_16th, :c), sign => sign is :note(_, _))
   rest = widest(tables, :rest(:whole_or_16th), sign => sign is :rest(_))
   ending = widest(tables, :hyphen, sign => sign is :hyphen | :sectional_bar | :final_bar)
-  signed_note = tables.cells(accidental).size + tables.cells(octave).size + tables.cells(note).size
+  slur = widest(tables, :slur, sign => sign is :slur | :opening_bracket | :closing_bracket)
+  signed_note = tables.cells(accidental).size
+    + tables.cells(octave).size
+    + tables.cells(note).size
+    + tables.cells(slur).size
+    + tables.cells(:tie).size
   max(signed_note, tables.cells(rest).size) + max_dots * tables.dot.size + tables.cells(ending).size
 }
 

@@ -1,4 +1,4 @@
-import ./samples { cells, standard_style }
+import ./samples { cells, phrased_style, standard_style }
 
 // Returns why the style is refused.
 fn refusal(style: Style) -> Text {
@@ -10,6 +10,11 @@ test "a line has to hold the widest note and a double bar" {
   standard_style(12).check()
   expect standard_style(11).check() fails :too_narrow(12)
   expect refusal(standard_style(0)) == "a line needs at least 12 cells with these signs"
+}
+
+test "and a tie and a bracket too, if the tables have them" {
+  phrased_style(16).check()
+  expect phrased_style(15).check() fails :too_narrow(16)
 }
 
 test "a rest that's wider than any note sets the least width" {

@@ -2,7 +2,7 @@
 
 import ./music { Key }
 import ./octaves { IntervalRules, Marking }
-import ./signs { Cell, SignTables }
+import ./signs { Cell, PhrasingSigns, SignTables }
 import ./style { Style }
 
 // `spare` is how many more cells a line has than the widest note needs.
@@ -22,6 +22,7 @@ pub data Padding {
   final_bar: Extra,
   repeat: Extra,
   hyphen: Extra,
+  phrasing: [Extra; 4]?,
 }
 
 pub type Extra = u8 where it <= 3
@@ -52,6 +53,12 @@ fn Padding.tables(self) -> SignTables {
     final_bar: sign(49, @final_bar),
     repeat: sign(50, @repeat),
     hyphen: sign(51, @hyphen),
+    phrasing: @phrasing.map(extras => PhrasingSigns {
+      tie: sign(52, extras[0]),
+      slur: sign(53, extras[1]),
+      opening_bracket: sign(54, extras[2]),
+      closing_bracket: sign(55, extras[3]),
+    }),
   }
 }
 
@@ -74,9 +81,13 @@ fn told_apart(interval: Marking, inversion: Marking) -> (Marking, Marking) {
 fn widest(signs: [List<Cell>]) -> Int { signs.map(cells => cells.size).max() else 0 }
 
 fn least_width(signs: SignTables) -> Int {
+  phrasing = signs.phrasing.map(
+    its => its.tie.size + widest([its.slur, its.opening_bracket, its.closing_bracket])
+  )
   note = widest(signs.accidentals)
     + widest(signs.octaves)
     + widest(signs.notes.flat_map(notes => copy notes[..]))
+    + (phrasing else 0)
   ending = widest([signs.hyphen, signs.sectional_bar, signs.final_bar])
   max(note, widest(signs.rests)) + 4 * signs.dot.size + ending
 }

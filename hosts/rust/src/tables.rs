@@ -1,5 +1,5 @@
 //! The standard signs of braille music, in Braille ASCII, and its rules for octave signs.
-use stet_braille::{IntervalRules, Marking, SignTables, Style};
+use stet_braille::{IntervalRules, Marking, PhrasingSigns, SignTables, Style};
 
 pub fn standard_style(key: i64, width: usize) -> Style {
     let signs = SignTables {
@@ -13,6 +13,12 @@ pub fn standard_style(key: i64, width: usize) -> Style {
         final_bar: "<K".into(),
         repeat: "7".into(),
         hyphen: "\"".into(),
+        phrasing: Some(PhrasingSigns {
+            tie: "@C".into(),
+            slur: "C".into(),
+            opening_bracket: ";B".into(),
+            closing_bracket: "^2".into(),
+        }),
     };
     let intervals = IntervalRules {
         unison: Marking::Unmarked,
@@ -24,6 +30,13 @@ pub fn standard_style(key: i64, width: usize) -> Style {
         seventh: Marking::Marked,
     };
     Style { signs, intervals, key, width }
+}
+
+/// The standard style without the signs for ties and slurs, which allows narrower lines.
+pub fn plain_style(key: i64, width: usize) -> Style {
+    let mut style = standard_style(key, width);
+    style.signs.phrasing = None;
+    style
 }
 
 /// Returns the signature for a heading, which is empty in C major. `key` is from -7 to 7.

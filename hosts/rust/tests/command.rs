@@ -21,9 +21,9 @@ fn run(args: &[&str], melody: &str) -> Result<String, String> {
 #[test]
 fn a_tune_is_printed_under_its_key_signature() {
     let ode = "f#4 f#4 g4 a4 | a4 g4 f#4 e4 | d4 d4 e4 f#4 | f#4:4. e4:8 e4:2 |]";
-    let expected = "⠩⠩\n⠐⠻⠻⠳⠪⠀⠪⠳⠻⠫  words 1-9\n⠐⠱⠱⠫⠻⠀⠻⠄⠋⠏⠣⠅  words 11-18\n";
-    assert_eq!(run(&["2", "12"], ode).unwrap(), expected);
-    assert_eq!(run(&["-4", "12"], "ab4").unwrap(), "⠼⠙⠣\n⠐⠪  words 1-1\n");
+    let expected = "⠩⠩\n⠐⠻⠻⠳⠪⠀⠪⠳⠻⠫⠀⠱⠱⠫⠻  words 1-14\n⠐⠻⠄⠋⠏⠣⠅  words 16-18\n";
+    assert_eq!(run(&["2", "16"], ode).unwrap(), expected);
+    assert_eq!(run(&["-4", "16"], "ab4").unwrap(), "⠼⠙⠣\n⠐⠪  words 1-1\n");
 }
 
 #[test]

@@ -1,15 +1,16 @@
 //! Melodies far longer than any real one, to show that the work grows only with their length.
 use std::time::{Duration, Instant};
-use transcribe::{tables::standard_style, transcribe};
+use stet_braille::Style;
+use transcribe::{tables::plain_style, transcribe};
 
-fn write_a_million(phrase: &str, width: usize) {
+fn write_a_million(phrase: &str, style: &Style) {
     let is_item = |word: &&str| !word.starts_with('|');
     let melody = phrase.repeat(1_000_000 / phrase.split_whitespace().filter(is_item).count());
     let began = Instant::now();
-    let lines = transcribe(&standard_style(-3, width), &melody).unwrap();
+    let lines = transcribe(style, &melody).unwrap();
     assert!(began.elapsed() < Duration::from_secs(30));
 
-    assert!(lines.iter().all(|line| line.cells.len() <= width));
+    assert!(lines.iter().all(|line| line.cells.len() <= style.width));
     let pushed = (1..).zip(melody.split_whitespace()).filter(|(_, word)| is_item(word));
     let linked = lines.iter().flat_map(|line| &line.links);
     assert!(linked.map(|link| link.item.id).eq(pushed.map(|(id, _)| id)));
@@ -18,13 +19,16 @@ fn write_a_million(phrase: &str, width: usize) {
 #[test]
 fn in_measures() {
     for width in [12, 40, 1 << 56] {
-        write_a_million("c4 f#4:8. r bb5 | c4 f#4:8. r bb5 | e##0:2.... g8 | ", width);
+        write_a_million(
+            "c4 f#4:8. r bb5 | c4 f#4:8. r bb5 | e##0:2.... g8 | ",
+            &plain_style(-3, width),
+        );
     }
 }
 
 #[test]
 fn with_no_bar_lines() {
     for width in [12, 40, 500_000, 1 << 56] {
-        write_a_million("c4 f#4:8. r f4 e##0:2.... ", width);
+        write_a_million("c4 f#4:8. r f4 e##0:2.... ", &plain_style(-3, width));
     }
 }

@@ -1,5 +1,5 @@
 use stet_braille::*;
-use transcribe::tables::standard_style;
+use transcribe::tables::{plain_style, standard_style};
 use transcribe::transcribe;
 
 const MIDDLE_C: Pitch = Pitch { letter: Letter::C, alteration: Alteration::Natural, octave: 4 };
@@ -25,7 +25,9 @@ fn the_callers_rules_decide_the_octave_signs() {
 
 #[test]
 fn a_bad_style_is_refused_with_its_reason() {
-    let mut style = standard_style(0, 11);
+    let narrow = Writer::new(&standard_style(0, 15));
+    assert!(matches!(narrow, Err(stet::Error::Failed(BadStyle::TooNarrow(16)))));
+    let mut style = plain_style(0, 11);
     assert!(matches!(Writer::new(&style), Err(stet::Error::Failed(BadStyle::TooNarrow(12)))));
     style.signs.repeat = style.signs.dot.clone();
     let problem = Writer::new(&style).unwrap_err();
