@@ -9,8 +9,8 @@ import ./music { Alteration, Key, Letter, Pitch, position_count }
 pub type InForce =
   | as_in_key
   | altered(Alteration)
-  // It was altered on an earlier line of this measure. A reader who has come from there would still
-  // alter it, and one who starts on this line wouldn't.
+  // It was altered on an earlier line of this measure, or a tie brought it in altered. One reader
+  // would still alter it, and another wouldn't.
   | in_doubt
 
 // What's in force at each position of the staff. `Accidentals {}` begins a measure.
@@ -28,6 +28,15 @@ pub fn Accidentals.needs_sign(self, key: Key, pitch: Pitch) -> Bool {
 pub fn Accidentals.record(edit self, key: Key, pitch: Pitch) {
   is_in_key = pitch.alteration == alteration_in_key(key, pitch.letter)
   @in_force[pitch.position()] = if is_in_key { :as_in_key } else { :altered(pitch.alteration) }
+}
+
+// Notes that a tie has reached the pitch, which had no sign. If it departs from the key and nothing
+// in this measure says so, it came over the bar line.
+pub fn Accidentals.record_tied(edit self, key: Key, pitch: Pitch) {
+  is_in_key = pitch.alteration == alteration_in_key(key, pitch.letter)
+  if not is_in_key and @in_force[pitch.position()] is :as_in_key {
+    @in_force[pitch.position()] = :in_doubt
+  }
 }
 
 // Returns what's in force once the measure has run over to a new line.

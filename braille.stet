@@ -5,7 +5,8 @@ must not panic
 import ./fitter { Fitter }
 import ./layout { closed, first_note_is_marked, is_open, links_are_right, shows_bars }
 import ./line { Line, linked_items }
-import ./music { Bar, Item, Length, Pitch }
+import ./music { Bar, Item, Length, Marks, Pitch }
+import ./phrasing { BadPhrasing }
 import ./reading { reads_back }
 import ./starting { any_line_reads_alone, reads_alone }
 import ./style { BadStyle, Style }
@@ -37,6 +38,14 @@ spec fn Writer.held(self) -> [Item] { @fitter.held() }
 // The bar line that was pushed after each item, if any, from the start of the melody.
 spec fn Writer.bars(self) -> [Bar?] { @fitter.bars() }
 
+// This is `before` with one more item, and with `lines` handed back.
+spec fn Writer.has_taken(self, before: Writer, item: Item, lines: [Line]) -> Bool {
+  lines.all(line => line.cells.size <= @style().width)
+    and linked_items(lines) + @held() == before.held() + [item]
+    and @bars() == before.bars() + [none]
+    and @returned() == before.returned() + lines
+}
+
 // Refuses a style in which some melody couldn't be written, or couldn't be read back, and accepts
 // any other.
 export fn Writer.new(take style: Style) -> Writer fails BadStyle {
@@ -49,22 +58,33 @@ export fn Writer.new(take style: Style) -> Writer fails BadStyle {
   Writer { fitter: Fitter(style) }
 }
 
-// `id` comes back in the note's link.
-export fn Writer.push_note(edit self, id: u64, pitch: Pitch, length: Length) -> List<Line> {
-  claim every line in result { line.cells.size <= @style().width }
-  claim linked_items(result) + @held() == (old self).held() + [Item { id, pitch, length }]
-  claim @bars() == (old self).bars() + [none]
-  claim @returned() == (old self).returned() + result
+// Pushes a note that has no marks. `id` comes back in its link.
+export fn Writer.push_note(edit self, id: u64, pitch: Pitch, length: Length) -> List<Line>
+    fails BadPhrasing {
+  spec item = Item { id, pitch, length }
+  claim if succeeds { @has_taken(old self, item, result) } else { identical(self, old self) }
 
   @push(Item { id, pitch, length })
 }
 
+// Pushes a note with its marks, which come back in its link.
+export fn Writer.push_marked_note(
+  edit self,
+  id: u64,
+  pitch: Pitch,
+  length: Length,
+  marks: Marks,
+) -> List<Line> fails BadPhrasing {
+  spec item = Item { id, pitch, length, marks }
+  claim if succeeds { @has_taken(old self, item, result) } else { identical(self, old self) }
+
+  @push(Item { id, pitch, length, marks })
+}
+
 // `id` comes back in the rest's link.
-export fn Writer.push_rest(edit self, id: u64, length: Length) -> List<Line> {
-  claim every line in result { line.cells.size <= @style().width }
-  claim linked_items(result) + @held() == (old self).held() + [Item { id, pitch: none, length }]
-  claim @bars() == (old self).bars() + [none]
-  claim @returned() == (old self).returned() + result
+export fn Writer.push_rest(edit self, id: u64, length: Length) -> List<Line> fails BadPhrasing {
+  spec item = Item { id, pitch: none, length }
+  claim if succeeds { @has_taken(old self, item, result) } else { identical(self, old self) }
 
   @push(Item { id, pitch: none, length })
 }
@@ -115,11 +135,10 @@ export fn Writer.finish(take self) -> List<Line> {
   fitter.take_lines()
 }
 
-fn Writer.push(edit self, item: Item) -> List<Line> {
-  claim linked_items(result) + @held() == (old self).held() + [item]
-  claim @bars() == (old self).bars() + [none]
-  claim @returned() == (old self).returned() + result
+fn Writer.push(edit self, item: Item) -> List<Line> fails BadPhrasing {
+  claim if succeeds { @has_taken(old self, item, result) } else { identical(self, old self) }
 
+  if @fitter.open().refusal(@fitter.scribe.style.signs, item) is some(reason) { fail reason }
   @fitter.push(item)
   @fitter.take_lines()
 }

@@ -1,5 +1,6 @@
 import ./line { Link }
-import ./samples { bar, cells, item, pitch, standard_style }
+import ./music { Key }
+import ./samples { bar, cells, item, phrased_style, pitch, standard_style }
 
 const quarter = Length { value: :quarter }
 
@@ -111,3 +112,64 @@ test "a bar line with nothing before it is refused, and changes nothing" {
 }
 
 test "a bad style is refused" { expect Writer(standard_style(11)) fails :too_narrow(12) }
+
+fn phrased(melody: Str, width: Size = 40, key: Key = 0) -> List<Text> {
+  braille(melody, phrased_style(width, key))
+}
+
+// Returns the cells that each link covers.
+fn covered(melody: Str) -> List<Text> {
+  lines_of(melody, phrased_style())
+    .flat_map(line => line.links.map(link => line.cells[link.start..link.end].utf8_lossy()))
+}
+
+test "a tie follows its first note, inside the link, and stays if the melody ends there" {
+  expect covered("f#4:2.~ f#4 g4~ |]") == [`%"Q'@C`, "]", `\@C`]
+  expect lines_of("c4~", phrased_style())[0].links[0].item.marks == Marks { is_tied: true }
+}
+
+test "a tie carries an accidental over a bar line, and the next such note is signed either way" {
+  expect phrased("c4:2 f#4:2~ | f#4 f#4 g4 f#4~ | f#4~ f#4 f4:2") == [`"N%Q@C ]%]\]@C ]@C]*Q`]
+  expect phrased("f#4~ | f#4 f5 f4 f4") == [`%"]@C ].]*"]]`]
+  expect phrased("f#4~ | f#4 f#4", key: 1) == [`"]@C ]]`]
+  expect phrased("f#4~ f#4 f#4") == [`%"]@C]]`]
+}
+
+test "a tied note that begins a line or follows a double bar is spelled as if untied" {
+  expect phrased("c4 d4 e4 f4 | g4 a4 b4 c#5~ | c#5 c#5 d5 eb5~ || eb5:1", 16)
+    == [`"?:$] \[W%?@C`, `%.??:<$@C<K' <.&`]
+  expect phrased("{"r ".repeat(10)} f#4~ f#4 f#4", 16) == [`VVVVVVVVVV%"]@C"`, `%"]]`]
+}
+
+test "a tie makes no difference to octave signs" {
+  var style = phrased_style()
+  style.intervals.unison = :marked
+  expect braille("f#4~ | f#4:2", style) == [`%"]@C "Q`]
+}
+
+test "ties inside a repeat have to match, and those into it and out of it don't" {
+  expect phrased("c4~ c4 | c4~ c4 | c4 c4") == [`"?@C? 7 ??`]
+  expect phrased("f#4 g4 f#4~ | f#4 g4 f#4 | f#4 g4 f#4~ | f#4 f4") == [`%"]\]@C 7 7@C ]*]`]
+  expect covered("c4 d4 | c4 d4~") == [`"?`, ":", "7", "7@C"]
+}
+
+test "a tie out of a measure counts on both sides in judging which is shorter" {
+  expect phrased("c4:1~ | c4:1~ | c4:1") == [`"Y@C Y@C Y`]
+  expect phrased("c4:2.~ | c4:2.~ | c4:2.") == [`"N'@C 7@C 7`]
+  expect phrased("f#4:1~ | f#4:1 | f#4:1") == [`%"=@C = 7`]
+}
+
+test "a repeat sign isn't parted from its tie" {
+  melody = "c4 d4 e4 | ".repeat(6) + "c4 d4 e4~"
+  expect phrased(melody, 18) == [`"?:$ 7 7 7 7 7 7@C`]
+  expect phrased(melody, 17) == [`"?:$ 7 7 7 7 7`, `"?:$@C`]
+}
+
+test "a tie has to reach the same pitch, even over a bar line" {
+  var writer = Writer(phrased_style())
+  _ = writer.push(item("c#4~"))
+  if each(false, true) { _ = writer.push_bar(:sectional) }
+  before = writer
+  expect writer.push(item(each("r", "d#4", "db4", "c4", "c#5"))) fails :broken_tie
+  expect writer.finish() == before.finish()
+}

@@ -4,21 +4,34 @@ must not panic
 
 import ./accidentals { Accidentals }
 import ./music { Item, Pitch, max_dots }
+import ./phrasing { Open, open_after }
 import ./signs { Sign, are_in_order, shape_of }
 import ./style { Style }
 
 // What the reader remembers. `previous` is the note that the next one's octave is judged from.
-pub data Context { previous: Pitch? = none, accidentals: Accidentals = Accidentals {} }
+pub data Context {
+  previous: Pitch? = none,
+  accidentals: Accidentals = Accidentals {},
+  open: Open = Open {},
+}
+
+// A tie gives the next note its alteration, except where a reader may start: on a new line, or
+// after a double bar.
+pub fn Context.is_tied_over(self) -> Bool { @open.tie is not none and @previous is not none }
+
+pub fn Context.needs_accidental(self, style: Style, pitch: Pitch) -> Bool {
+  not @is_tied_over() and @accidentals.needs_sign(style.key, pitch)
+}
 
 pub fn Context.signs_for(self, style: Style, item: Item) -> List<Sign> {
-  claim 1 <= result.size <= 3 + max_dots
+  claim 1 <= result.size <= 4 + max_dots
   claim are_in_order(result) and result[0].may_begin_line()
-  claim result[result.size - 1] is :note(_, _) | :rest(_) | :dot
+  claim result[result.size - 1] is :note(_, _) | :rest(_) | :dot | :tie
 
   shape = shape_of(item.length.value)
   var signs = List<Sign>()
   if item.pitch is some(pitch) {
-    if @accidentals.needs_sign(style.key, pitch) { signs.push(:accidental(pitch.alteration)) }
+    if @needs_accidental(style, pitch) { signs.push(:accidental(pitch.alteration)) }
     if style.intervals.needs_sign(@previous, pitch) { signs.push(:octave(pitch.octave)) }
     signs.push(:note(shape, pitch.letter))
   } else {
@@ -26,6 +39,7 @@ pub fn Context.signs_for(self, style: Style, item: Item) -> List<Sign> {
   }
 
   signs.grow_by(item.length.dots, :dot)
+  if item.marks.is_tied { signs.push(:tie) }
   signs
 }
 
@@ -47,10 +61,15 @@ pub fn Context.size_of(self, style: Style, item: Item) -> Int {
 
 // Returns what the reader remembers once the item has been written.
 pub fn Context.after(self, style: Style, item: Item) -> Context {
-  pitch = item.pitch else return self
+  pitch = item.pitch else return Context { ..self, open: open_after(item) }
   var accidentals = @accidentals
-  accidentals.record(style.key, pitch)
-  Context { previous: pitch, accidentals }
+  if @is_tied_over() {
+    accidentals.record_tied(style.key, pitch)
+  } else {
+    accidentals.record(style.key, pitch)
+  }
+
+  Context { previous: pitch, accidentals, open: open_after(item) }
 }
 
 // How many cells the items take, one after another.

@@ -5,6 +5,7 @@ must not panic
 import ./layout { closed, is_open, no_bars, shows_bars }
 import ./line { Line, linked_items }
 import ./music { Bar, Item }
+import ./phrasing { Open, open_after }
 import ./scribe { Scribe }
 import ./style { BadStyle, Style }
 
@@ -34,6 +35,10 @@ pub spec fn Fitter.held(self) -> [Item] { @scribe.held() + @waiting }
 
 // The bar line that was given after each item, if any, from the start of the melody.
 pub spec fn Fitter.bars(self) -> [Bar?] { @scribe.bars() + no_bars(@waiting) }
+
+pub fn Fitter.open(self) -> Open {
+  if @waiting.last() is some(last) { open_after(last) } else { @scribe.open() }
+}
 
 pub fn Fitter.push(edit self, item: Item) {
   claim @held() == (old self).held() + [item]

@@ -1,6 +1,6 @@
 // The standard tables, and a short way to write music, for the other tests.
 
-import ./music { Alteration, Bar, Item, Key, Length, Letter, Pitch, Value }
+import ./music { Alteration, Bar, Item, Key, Length, Letter, Marks, Pitch, Value }
 import ./octaves { IntervalRules }
 import ./signs { Cell, PhrasingSigns, SignTables }
 import ./style { Style }
@@ -72,9 +72,9 @@ pub fn pitch(name: Str) -> Pitch {
   Pitch { letter, alteration, octave: name[name.size - 1] - '0' }
 }
 
-// Reads a note or a rest, such as "f#4:8." or "r:2". With no value, it's a quarter.
+// Reads a note or a rest, such as "f#4:8.", "c4~" or "r:2". With no value, it's a quarter.
 pub fn item(word: Str, id: u64 = 0) -> Item {
-  (name, written_length) = word.cut(':')
+  (name, written_length) = word.trim_suffix("~").cut(':')
   length = written_length else "4"
   at = ["1", "2", "4", "8", "16", "32", "64", "128"].find(length.trim_chars("."))
     else panic("not a value")
@@ -83,6 +83,7 @@ pub fn item(word: Str, id: u64 = 0) -> Item {
     id,
     pitch: if name == "r" { none } else { pitch(name) },
     length: Length { value: Value.all[at], dots: u8(length.count(".")) },
+    marks: Marks { is_tied: word.ends_with("~") },
   }
 }
 

@@ -14,6 +14,7 @@ import ./layout {
 }
 import ./line { Line, Link, linked_items }
 import ./music { Bar, Item }
+import ./phrasing { Open, open_after }
 import ./reading {
   Reader, Sound, octave_sign_is_left_out_when_implied, proofread, reads_back, sound_of,
 }
@@ -92,18 +93,24 @@ pub spec fn Scribe.can_hold(self, size: Int, bar: Bar) -> Bool {
 pub spec fn Scribe.may_abbreviate(self, items: [Item], bar: Bar) -> Bool {
   bars = @bars()
   start = @draft.links.size - items.size
+  last = items.last() else return false
+  size = @style.signs.repeat.size
+    + if last.marks.is_tied { @style.signs.cells(:tie).size } else { 0 }
   start >= 0
     and is_last_measure(bars, bars.size - items.size)
     and bars[bars.size - 1] == :single
     and is_same_music(@draft.links[start..], items)
     and items.any(item => item.pitch is not none)
-    and @style.signs.repeat.size < @span(items)
-    and @can_hold(@style.signs.repeat.size, bar)
+    and size < @span(items)
+    and @can_hold(size, bar)
 }
 
 spec fn is_same_music(links: [Link], items: [Item]) -> Bool {
   links.size == items.size and every at, item in items {
-    links[at].item.pitch == item.pitch and links[at].item.length == item.length
+    earlier = links[at].item
+    earlier.pitch == item.pitch
+      and earlier.length == item.length
+      and (earlier.marks.is_tied == item.marks.is_tied or at == items.size - 1)
   }
 }
 
@@ -111,6 +118,8 @@ spec fn is_same_music(links: [Link], items: [Item]) -> Bool {
 pub spec fn Scribe.ends_abbreviated(self) -> Bool {
   @draft.links.last() is some(link) and is_abbreviated(@style.signs, @draft.cells, link)
 }
+
+pub fn Scribe.open(self) -> Open { @draft.context.open }
 
 pub fn Scribe.is_in_measure(self) -> Bool {
   claim result == is_open(@bars())
@@ -159,8 +168,9 @@ pub fn Scribe.try_repeat(edit self, items: [Item], bar: Bar) -> Bool {
   claim result == (old self).may_abbreviate(items, bar)
   claim @finished == old @finished and if result { @ends_abbreviated() }
 
-  size = @style.signs.repeat.size
+  last = items.last() else return false
   if not @draft.is_repeated_by(items) { return false }
+  size = repeat_size(@style.signs, last)
   if size + bar_size(@style.signs, bar) > @draft.room(@style) { return false }
 
   // Rests are always written out, and so is a measure that the sign wouldn't shorten.
@@ -226,6 +236,9 @@ fn Draft.is_repeated_by(self, items: [Item]) -> Bool {
   for at, item in items {
     earlier = @links[start + at].item
     if item.pitch != earlier.pitch or item.length != earlier.length { return false }
+
+    // A tie out of the measure is written after the repeat sign, and isn't compared.
+    if item.marks.is_tied != earlier.marks.is_tied and at < items.size - 1 { return false }
   }
 
   true
@@ -276,7 +289,7 @@ fn Draft.write(edit self, style: Style, item: Item) {
   proof joins_outlast(style.signs, (old self).line(), @cells, old @bars)
 }
 
-// The measure ends on the same note as the one before, so the context needs no change.
+// The measure ends on the same note as the one before, so only its tie can change the context.
 fn Draft.write_repeat(edit self, style: Style, items: [Item]) {
   proved require style.is_valid(), @is_sound(style), @is_repeated_by(items), not items.is_empty()
   proved require @is_linked(style.signs), @is_barred(style.signs)
@@ -286,12 +299,19 @@ fn Draft.write_repeat(edit self, style: Style, items: [Item]) {
   claim @is_linked(style.signs)
   claim @is_followed(style) and @ends_with_item() and @is_in_measure
   claim @items() == (old self).items() + items
-  claim @room(style) == (old self).room(style) - style.signs.repeat.size
+  claim @room(style) == (old self).room(style) - repeat_size(style.signs, items[items.size - 1])
 
   @begin_measure(style)
   start = @cells.size
   @put(style.signs, :repeat)
   for item in items { @links.push(Link { item, start, end: @cells.size }) }
+  last = items[items.size - 1]
+  if last.marks.is_tied {
+    @put(style.signs, :tie)
+    @links[@links.size - 1].end = @cells.size
+  }
+
+  @context.open = open_after(last)
   @bars = proof_only(@bars + no_bars(items))
   proof links_outlast(style.signs, old @cells, @cells, old @links)
 }
@@ -337,7 +357,12 @@ fn Draft.end_line(edit self, style: Style) -> Line {
   proof joins_outlast(style.signs, (old self).line(), @cells, @bars)
   proof split_undoes_spelling(style.signs, @signs)
   spec reader = @reader(style)
-  @context = Context { previous: none, accidentals: @context.accidentals.on_next_line() }
+  @context = Context {
+    ..@context,
+    previous: none,
+    accidentals: @context.accidentals.on_next_line(),
+  }
+
   prove if @is_in_measure {
     reader is some(known) and known.in_runover().in_force == @context.accidentals.in_force
   } else {
@@ -363,6 +388,11 @@ table sign_of(bar: Bar) -> Sign? {
   :single    => none
   :sectional => some(:sectional_bar)
   :final     => some(:final_bar)
+}
+
+// The repeat sign, and the tie after it if the measure's last item has one.
+fn repeat_size(tables: SignTables, last: Item) -> Int {
+  tables.repeat.size + if last.marks.is_tied { tables.cells(:tie).size } else { 0 }
 }
 
 fn bar_size(tables: SignTables, bar: Bar) -> Size {
