@@ -6,19 +6,25 @@ import ./fitter { Fitter }
 import ./layout { closed, first_note_is_marked, is_open, links_are_right, shows_bars }
 import ./line { Line, linked_items }
 import ./music { Bar, Item, Length, Marks, Pitch }
-import ./phrasing { BadPhrasing }
+import ./phrasing { BadPhrasing, Entry, Form, Open, max_short_slur, settled_form }
 import ./reading { reads_back }
 import ./starting { any_line_reads_alone, reads_alone }
 import ./style { BadStyle, Style }
 
 // Writes one melody. Each call returns the lines that it finished, which is often none, since a
-// measure isn't placed until its size is known.
-pub type Writer { fitter: Fitter }
+// measure isn't placed until its size is known, nor a slur until its form is.
+pub type Writer { fitter: Fitter, undecided: List<Undecided> = [] }
   // The lines so far can be read back, and none that's finished is being kept.
   claim reads_back(@style(), @returned()) and @fitter.scribe.finished.is_empty()
   claim every line in @returned() { links_are_right(@style().signs, line) }
   claim every line in @returned() { first_note_is_marked(@style().signs, line) }
   claim every method { @style() == (old self).style() }
+
+  // However long a slur is, only its first few notes wait for its form.
+  claim @undecided.size < max_short_slur
+
+// A note of a slur that may still be short, and the bar line that was pushed after it.
+data Undecided { item: Item, bar: Bar? = none }
 
 // Braille can't show a measure with nothing in it. Push a rest, or leave out the bar line.
 pub type EmptyMeasure {}
@@ -33,10 +39,10 @@ spec fn Writer.style(self) -> Style { @fitter.scribe.style }
 spec fn Writer.returned(self) -> [Line] { @fitter.scribe.handed_over }
 
 // The items that have been pushed, and haven't come back yet.
-spec fn Writer.held(self) -> [Item] { @fitter.held() }
+spec fn Writer.held(self) -> [Item] { @fitter.held() + @undecided.map(each => each.item) }
 
 // The bar line that was pushed after each item, if any, from the start of the melody.
-spec fn Writer.bars(self) -> [Bar?] { @fitter.bars() }
+spec fn Writer.bars(self) -> [Bar?] { @fitter.bars() + @undecided.map(each => each.bar) }
 
 // This is `before` with one more item, and with `lines` handed back.
 spec fn Writer.has_taken(self, before: Writer, item: Item, lines: [Line]) -> Bool {
@@ -101,11 +107,19 @@ export fn Writer.push_bar(edit self, bar: Bar) -> List<Line> fails EmptyMeasure 
   claim if succeeds { linked_items(result) + @held() == (old self).held() }
   claim if succeeds { @returned() == (old self).returned() + result }
 
-  // A measure that fits stays on its line, and one that may be abbreviated is.
+  // A measure that fits stays on its line, and one that may be abbreviated is. Inside a slur
+  // that's undecided, that comes later, and is Fitter.end_measure's claim.
+  spec is_placed = succeeds and (old @undecided).is_empty()
   spec before = old @fitter.scribe
-  claim if succeeds and before.can_hold(before.span(old @fitter.waiting), bar) { result == [] }
-  claim if succeeds and before.may_abbreviate(old @fitter.waiting, bar) {
+  claim if is_placed and before.can_hold(before.span(old @fitter.waiting), bar) { result == [] }
+  claim if is_placed and before.may_abbreviate(old @fitter.waiting, bar) {
     result == [] and @fitter.scribe.ends_abbreviated()
+  }
+
+  if edit @undecided.last() is some(last) {
+    if last.bar is not none { fail EmptyMeasure {} }
+    last.bar = bar
+    return []
   }
 
   if @fitter.waiting.is_empty() { fail EmptyMeasure {} }
@@ -113,7 +127,8 @@ export fn Writer.push_bar(edit self, bar: Bar) -> List<Line> fails EmptyMeasure 
   @fitter.take_lines()
 }
 
-// Returns the remaining lines. A measure that's still open ends as if at a single bar line.
+// Returns the remaining lines. A measure that's still open ends as if at a single bar line, and a
+// slur that is gets an opening bracket alone.
 export fn Writer.finish(take self) -> List<Line> {
   claim every line in result { line.cells.size <= (old self).style().width }
   claim linked_items(result) == (old self).held()
@@ -128,7 +143,9 @@ export fn Writer.finish(take self) -> List<Line> {
     closed((old self).bars(), :single),
   )
 
-  var fitter = take @fitter
+  Writer { fitter: unfinished, undecided } = take self
+  var fitter = unfinished
+  release(edit fitter, undecided, :long)
   fitter.finish()
   spec scribe = fitter.scribe
   proof any_line_reads_alone(scribe.style, scribe.handed_over + scribe.finished)
@@ -138,7 +155,30 @@ export fn Writer.finish(take self) -> List<Line> {
 fn Writer.push(edit self, item: Item) -> List<Line> fails BadPhrasing {
   claim if succeeds { @has_taken(old self, item, result) } else { identical(self, old self) }
 
-  if @fitter.open().refusal(@fitter.scribe.style.signs, item) is some(reason) { fail reason }
-  @fitter.push(item)
+  open = @open()
+  if open.refusal(@fitter.scribe.style.signs, item) is some(reason) { fail reason }
+  if item.marks.begins_slur or not @undecided.is_empty() {
+    @undecided.push(Undecided { item })
+    if settled_form(item, @undecided.size) is some(form) {
+      release(edit @fitter, @undecided, form)
+      @undecided.clear()
+    }
+  } else {
+    @fitter.push(Entry { item, slur: open.slur })
+  }
+
   @fitter.take_lines()
+}
+
+fn Writer.open(self) -> Open {
+  last = @undecided.last() else return @fitter.open()
+  Entry { item: last.item, slur: :short }.leaves_open()
+}
+
+// Passes on the items that were waiting for their slur's form.
+fn release(edit fitter: Fitter, undecided: [Undecided], form: Form) {
+  for each in undecided {
+    fitter.push(Entry { item: each.item, slur: form })
+    if each.bar is some(bar) { fitter.end_measure(bar) }
+  }
 }

@@ -173,3 +173,89 @@ test "a tie has to reach the same pitch, even over a bar line" {
   expect writer.push(item(each("r", "d#4", "db4", "c4", "c#5"))) fails :broken_tie
   expect writer.finish() == before.finish()
 }
+
+test "a slur of two to four notes has slur signs" {
+  expect phrased("d4 | (g4:2 b4:8 g4:8) | b4:2 (a4:8 b4:8) | d5:2.~ | d5:2 r |]", key: 1)
+    == [`": RCJCH TICJ O'@C OV<K`]
+  expect phrased("(c4 | d4 || e4 |] f4) | g4") == [`"?C :C<K' "$C<K "] \`]
+  expect covered("(f#4:4.~ f#4) (g4 a4)~") == [`%"]'C@C`, "]", `\C`, "[@C"]
+}
+
+test "one that has five notes or a rest, or is left open, has brackets" {
+  melody = "(c4 d4 e4 f4) | (g4 a4 b4 c5 | d5:2)~ d5:2 | (c5 r b4) (a4"
+  expect phrased(melody) == [`"?C:C$C] ;B\[W? O^2@CO ;B?VW^2;B[`]
+  expect covered(melody)[4] == `;B\` and covered(melody)[8] == "O^2@C"
+  expect phrased("(c#4~ c#4~ c#4~ c#4~ c#4)") == [`;B%"?@C?@C?@C?@C?^2`]
+  expect phrased("(c4 | d4 e4 |]") == [`;B"? :$<K`]
+}
+
+test "no tie or slur is restated on the next line" {
+  expect phrased("(c4 d4 e4 f4 g4 a4) bb4~ bb4 c5~", 16) == [`;B"?:$]\[^2<W@C"`, `<"W?@C`]
+  expect phrased("{"r ".repeat(12)} (c4 d4 e4)", 16) == [`VVVVVVVVVVVV"?C"`, `":C$`]
+}
+
+test "a repeat's slurs have to match, and stay inside it" {
+  melody = "(c4 e4) g4 c4~ | (c4 e4) g4 c4~ | (c4 e4) g4 c4 | c4 e4 g4 c4 | "
+    + "c4 d4 (e4 | c4) d4 (e4 | c4) d4 e4"
+  expect phrased(melody) == [`"?C$\?@C 7@C 7 ?$\? ?:$C ?:$C ?:$`]
+  expect covered(melody)[4..8] == ["7", "7", "7", "7@C"]
+  expect phrased("(c4 r e4) | (c4 r e4)") == [`;B"?V$^2 7`]
+  expect phrased("(e4 | c4 d4 | c4 d4 | e4)") == [`;B"$ ?: ?: $^2`]
+  expect phrased("(e4 | c4) (d4 | c4) (d4 | e4)") == [`"$C ?:C ?:C $`]
+}
+
+test "the writer carries on after each refusal" {
+  var writer = Writer(phrased_style()), lines = List<Line>(), refused = List<Text>()
+  for at, word in "c4~ r c#4 c5 | c4 d4) (e4 (f4 (f4) g4)".words().list() {
+    lines += if bar(word) is some(kind) {
+      writer.push_bar(kind)
+    } else {
+      writer.push(item(word, u64(at))) catch reason {
+        refused.push("{word} {reason.name}")
+        continue
+      }
+    }
+  }
+
+  [line] = (lines + writer.finish()) else panic("it fits on one line")
+  expect line.cells == cells(`"?@C ?$C\`)
+  expect line.links.map(link => link.item.id) == [0, 5, 7, 10]
+  expect refused == [
+    "r broken_tie",
+    "c#4 broken_tie",
+    "c5 broken_tie",
+    "d4) no_slur_open",
+    "(f4 slur_already_open",
+    "(f4) slur_over_one_note",
+  ]
+}
+
+test "a slur that's undecided still refuses a second bar line, and a broken tie" {
+  var writer = Writer(phrased_style())
+  expect writer.push(item("(c4~")) == [] and writer.push_bar(:single) == []
+  expect writer.push_bar(:final) fails EmptyMeasure {}
+  expect writer.push(item(each("r", "d4)"))) fails :broken_tie
+  expect writer.push(item("c4)")) == []
+  expect writer.finish().map(line => line.cells) == [cells(`"?C@C ?`)]
+}
+
+test "tables without the signs refuse any tie or slur" {
+  var writer = Writer(standard_style(12))
+  expect writer.push(item(each("c4~", "(c4", "c4)"))) fails :no_signs
+  expect writer.push(item("c4")) == [] and writer.push(item("d4")) == []
+  expect writer.finish().map(line => line.cells) == [cells(`"?:`)]
+}
+
+test "lines keep coming under a slur or a chain of ties that never ends" {
+  var writer = Writer(phrased_style(16)), returned = 0
+  (first, next) = each(("(c4", "d4"), ("c4~", "c4~"), ("(c4~", "c4~"))
+  has_bars = each(false, true)
+  for id in 0..1000 {
+    returned += writer.push(item(if id == 0 { first } else { next })).sum(line => line.links.size)
+    if has_bars {
+      returned += writer.push_bar(:single).sum(line => line.links.size)
+    }
+
+    expect id - returned <= 2 * 16
+  }
+}

@@ -3,8 +3,8 @@
 must not panic
 
 import ./accidentals { Accidentals }
-import ./music { Item, Pitch, max_dots }
-import ./phrasing { Open, open_after }
+import ./music { Pitch, max_dots }
+import ./phrasing { Entry, Open }
 import ./signs { Sign, are_in_order, shape_of }
 import ./style { Style }
 
@@ -23,13 +23,15 @@ pub fn Context.needs_accidental(self, style: Style, pitch: Pitch) -> Bool {
   not @is_tied_over() and @accidentals.needs_sign(style.key, pitch)
 }
 
-pub fn Context.signs_for(self, style: Style, item: Item) -> List<Sign> {
-  claim 1 <= result.size <= 4 + max_dots
+pub fn Context.signs_for(self, style: Style, entry: Entry) -> List<Sign> {
+  claim 1 <= result.size <= 6 + max_dots
   claim are_in_order(result) and result[0].may_begin_line()
-  claim result[result.size - 1] is :note(_, _) | :rest(_) | :dot | :tie
+  claim result[result.size - 1] is :note(_, _) | :rest(_) | :dot | :slur | :closing_bracket | :tie
 
+  item = entry.item
   shape = shape_of(item.length.value)
   var signs = List<Sign>()
+  if entry.has_opening_bracket() { signs.push(:opening_bracket) }
   if item.pitch is some(pitch) {
     if @needs_accidental(style, pitch) { signs.push(:accidental(pitch.alteration)) }
     if style.intervals.needs_sign(@previous, pitch) { signs.push(:octave(pitch.octave)) }
@@ -39,16 +41,17 @@ pub fn Context.signs_for(self, style: Style, item: Item) -> List<Sign> {
   }
 
   signs.grow_by(item.length.dots, :dot)
+  if entry.slur_sign() is some(sign) { signs.push(sign) }
   if item.marks.is_tied { signs.push(:tie) }
   signs
 }
 
 // Returns how many cells the item takes.
-pub fn Context.size_of(self, style: Style, item: Item) -> Int {
-  claim result == style.signs.spelled(@signs_for(style, item)).size
+pub fn Context.size_of(self, style: Style, entry: Entry) -> Int {
+  claim result == style.signs.spelled(@signs_for(style, entry)).size
   claim if style.holds_any_item() { style.has_room_for(result) }
 
-  signs = @signs_for(style, item)
+  signs = @signs_for(style, entry)
   var size = 0
   for at, sign in signs {
     invariant size == style.signs.spelled(signs[..at]).size
@@ -60,8 +63,8 @@ pub fn Context.size_of(self, style: Style, item: Item) -> Int {
 }
 
 // Returns what the reader remembers once the item has been written.
-pub fn Context.after(self, style: Style, item: Item) -> Context {
-  pitch = item.pitch else return Context { ..self, open: open_after(item) }
+pub fn Context.after(self, style: Style, entry: Entry) -> Context {
+  pitch = entry.item.pitch else return Context { ..self, open: entry.leaves_open() }
   var accidentals = @accidentals
   if @is_tied_over() {
     accidentals.record_tied(style.key, pitch)
@@ -69,28 +72,28 @@ pub fn Context.after(self, style: Style, item: Item) -> Context {
     accidentals.record(style.key, pitch)
   }
 
-  Context { previous: pitch, accidentals, open: open_after(item) }
+  Context { previous: pitch, accidentals, open: entry.leaves_open() }
 }
 
 // How many cells the items take, one after another.
-pub spec fn Context.span(self, style: Style, items: [Item]) -> Int {
+pub spec fn Context.span(self, style: Style, entries: [Entry]) -> Int {
   claim result >= 0
 
-  first = items.first() else return 0
-  @size_of(style, first) + @after(style, first).span(style, items[1..])
+  first = entries.first() else return 0
+  @size_of(style, first) + @after(style, first).span(style, entries[1..])
 }
 
 // Says whether the items take no more than `room` cells.
-pub fn Context.fits(self, style: Style, items: [Item], room: Int) -> Bool {
-  claim result == (@span(style, items) <= room)
+pub fn Context.fits(self, style: Style, entries: [Entry], room: Int) -> Bool {
+  claim result == (@span(style, entries) <= room)
 
   var context = self, left = room
-  for at, item in items {
-    invariant left - context.span(style, items[at..]) == room - @span(style, items)
+  for at, entry in entries {
+    invariant left - context.span(style, entries[at..]) == room - @span(style, entries)
 
     if left < 0 { return false }
-    left -= context.size_of(style, item)
-    context = context.after(style, item)
+    left -= context.size_of(style, entry)
+    context = context.after(style, entry)
   }
 
   left >= 0

@@ -5,11 +5,10 @@ fn written(melody: Str) -> Text {
   style = standard_style()
   var context = Context {}, text = ""
   for word in melody.words() {
-    for sign in context.signs_for(style, item(word)) {
-      text.add(style.signs.cells(sign).utf8_lossy())
-    }
+    entry = Entry { item: item(word) }
+    for sign in context.signs_for(style, entry) { text.add(style.signs.cells(sign).utf8_lossy()) }
 
-    context = context.after(style, item(word))
+    context = context.after(style, entry)
     text.add(" ")
   }
 

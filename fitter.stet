@@ -5,12 +5,12 @@ must not panic
 import ./layout { closed, is_open, no_bars, shows_bars }
 import ./line { Line, linked_items }
 import ./music { Bar, Item }
-import ./phrasing { Open, open_after }
+import ./phrasing { Entry, Open, items_of }
 import ./scribe { Scribe }
 import ./style { BadStyle, Style }
 
 // A measure waits until its size is known.
-pub type Fitter { pub readonly scribe: Scribe, pub readonly waiting: List<Item> = [] }
+pub type Fitter { pub readonly scribe: Scribe, pub readonly waiting: List<Entry> = [] }
   claim is_open(@bars()) == not @waiting.is_empty()
   claim every method { @scribe.style == old @scribe.style }
   claim every method except [take_lines] { @scribe.handed_over == old @scribe.handed_over }
@@ -31,20 +31,20 @@ pub fn Fitter.new(take style: Style) -> Fitter fails BadStyle {
 }
 
 // The items that have been pushed, but not yet handed over in a line.
-pub spec fn Fitter.held(self) -> [Item] { @scribe.held() + @waiting }
+pub spec fn Fitter.held(self) -> [Item] { @scribe.held() + items_of(@waiting) }
 
 // The bar line that was given after each item, if any, from the start of the melody.
 pub spec fn Fitter.bars(self) -> [Bar?] { @scribe.bars() + no_bars(@waiting) }
 
 pub fn Fitter.open(self) -> Open {
-  if @waiting.last() is some(last) { open_after(last) } else { @scribe.open() }
+  if @waiting.last() is some(last) { last.leaves_open() } else { @scribe.open() }
 }
 
-pub fn Fitter.push(edit self, item: Item) {
-  claim @held() == (old self).held() + [item]
+pub fn Fitter.push(edit self, entry: Entry) {
+  claim @held() == (old self).held() + [entry.item]
   claim @bars() == (old self).bars() + [none]
 
-  @waiting.push(item)
+  @waiting.push(entry)
 
   // Each item takes a cell or more, so now the measure can't fit on a line. Writing most of what
   // there is of it keeps lines coming from a melody that has no bar lines.
@@ -52,7 +52,7 @@ pub fn Fitter.push(edit self, item: Item) {
     if not @scribe.is_in_measure() { @scribe.end_line() }
     count = @waiting.size - tail_size(@scribe.style)
     for at, earlier in @waiting[..count] {
-      invariant @scribe.held() == (old @scribe).held() + @waiting[..at]
+      invariant @scribe.held() == (old @scribe).held() + items_of(@waiting[..at])
       invariant @scribe.bars() == (old @scribe).bars() + no_bars(@waiting[..at])
 
       @scribe.write(earlier, none)
@@ -111,28 +111,31 @@ fn tail_size(style: Style) -> Size {
 
 // Writes a measure, or the rest of one. It starts a new line if it doesn't fit on this one, and is
 // divided only if it doesn't fit there either.
-fn write_measure(edit scribe: Scribe, items: [Item], bar: Bar) {
-  require not items.is_empty()
-  claim scribe.held() == (old scribe).held() + items
-  claim scribe.bars() == (old scribe).bars() + closed(no_bars(items), bar)
-  claim if (old scribe).can_hold((old scribe).span(items), bar) {
+fn write_measure(edit scribe: Scribe, entries: [Entry], bar: Bar) {
+  require not entries.is_empty()
+  claim scribe.held() == (old scribe).held() + items_of(entries)
+  claim scribe.bars() == (old scribe).bars() + closed(no_bars(entries), bar)
+  claim if (old scribe).can_hold((old scribe).span(entries), bar) {
     scribe.finished == old scribe.finished
   }
 
-  claim if (old scribe).may_abbreviate(items, bar) {
+  claim if (old scribe).may_abbreviate(entries, bar) {
     scribe.finished == old scribe.finished and scribe.ends_abbreviated()
   }
 
   if not scribe.is_in_measure() {
-    if scribe.try_repeat(items, bar) or scribe.try_whole(items, bar) { return }
+    if scribe.try_repeat(entries, bar) or scribe.try_whole(entries, bar) { return }
     scribe.end_line()
   }
 
-  if scribe.try_whole(items, bar) { return }
-  for at, item in items {
-    invariant scribe.bars() == (old scribe).bars() + closed(no_bars(items), bar)[..at]
+  if scribe.try_whole(entries, bar) { return }
+  for at, entry in entries {
+    invariant scribe.bars() == (old scribe).bars() + closed(no_bars(entries), bar)[..at]
 
-    if items.size - at <= tail_size(scribe.style) and scribe.try_whole(items[at..], bar) { return }
-    scribe.write(item, if at == items.size - 1 { bar } else { none })
+    if entries.size - at <= tail_size(scribe.style) and scribe.try_whole(entries[at..], bar) {
+      return
+    }
+
+    scribe.write(entry, if at == entries.size - 1 { bar } else { none })
   }
 }

@@ -3,6 +3,7 @@
 
 import ./line { Line, Link }
 import ./music { Bar, Item }
+import ./phrasing { Entry }
 import ./signs { Cell, SignTables }
 
 // Each link points at all of its item's signs, side by side in this line, or at a repeat sign.
@@ -76,7 +77,7 @@ pub spec fn bar_cells(tables: SignTables, bar: Bar) -> [Cell] {
 }
 
 // The entries of `bars` for items that have no bar line after them.
-pub spec fn no_bars(items: [Item]) -> [Bar?] { items.map(_ => none) }
+pub spec fn no_bars(entries: [Entry]) -> [Bar?] { entries.map(_ => none) }
 
 // Says whether the last item has no bar line after it yet.
 pub spec fn is_open(bars: [Bar?]) -> Bool { not bars.is_empty() and bars[bars.size - 1] is none }

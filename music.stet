@@ -34,7 +34,7 @@ pub type Dots = u8 where it <= max_dots
 pub data Length { value: Value, dots: Dots = 0 }
 
 // `is_tied` means that the note is tied to the next. A rest has no marks.
-pub data Marks { is_tied: Bool = false }
+pub data Marks { is_tied: Bool = false, begins_slur: Bool = false, ends_slur: Bool = false }
 
 // A note, or a rest if it has no pitch. The id is the caller's own, and is only handed back.
 pub data Item { id: u64, pitch: Pitch?, length: Length, marks: Marks = Marks {} }

@@ -3,23 +3,58 @@
 must not panic
 
 import ./music { Item, Marks, Pitch }
-import ./signs { SignTables }
+import ./signs { Sign, SignTables }
+
+// A short slur is written with slur signs, and a long one with brackets.
+pub type Form = short | long
+
+pub const max_short_slur = 4
+
+// An item, with the form of the slur that it's under, if any.
+pub data Entry { item: Item, slur: Form? = none }
+
+pub spec fn items_of(entries: [Entry]) -> [Item] { entries.map(entry => entry.item) }
 
 // What the items so far have left unfinished. `tie` is the pitch that the next note has to have.
-pub data Open { tie: Pitch? = none }
+pub data Open { tie: Pitch? = none, slur: Form? = none }
 
-pub fn open_after(item: Item) -> Open {
-  Open { tie: if item.marks.is_tied { item.pitch } else { none } }
+pub fn Entry.leaves_open(self) -> Open {
+  Open {
+    tie: if @item.marks.is_tied { @item.pitch } else { none },
+    slur: if @item.marks.ends_slur { none } else { @slur },
+  }
+}
+
+pub fn Entry.has_opening_bracket(self) -> Bool { @slur == :long and @item.marks.begins_slur }
+
+// The slur sign or the closing bracket that follows the note, if either does.
+pub fn Entry.slur_sign(self) -> Sign? {
+  match (try @slur, @item.marks.ends_slur) {
+    (:short, false) => some(:slur)
+    (:long, true) => some(:closing_bracket)
+    else => none
+  }
+}
+
+// Returns a slur's form if its latest item settles that. `count` is how many items it has so far.
+pub fn settled_form(latest: Item, count: Int) -> Form? {
+  if latest.marks.ends_slur { return :short }
+
+  // One that's still open at the limit will either be too long or be left open.
+  if latest.pitch is none or count >= max_short_slur { :long } else { none }
 }
 
 // Why a note or a rest can't come next.
-pub type BadPhrasing = no_signs | broken_tie
+pub type BadPhrasing = no_signs | broken_tie | slur_over_one_note | slur_already_open | no_slur_open
 
 BadPhrasing is Shown {
   fn text(self) -> Text {
     match self {
       :no_signs => "the tables have no signs for ties or slurs"
       :broken_tie => "a tie has to reach a note with the same letter, alteration and octave"
+      :slur_over_one_note => "a note can't both begin and end a slur"
+      :slur_already_open => "a slur can't begin while another is open"
+      :no_slur_open => "there's no slur to end"
     }
   }
 }
@@ -27,5 +62,8 @@ BadPhrasing is Shown {
 pub fn Open.refusal(self, tables: SignTables, item: Item) -> BadPhrasing? {
   if tables.phrasing is none and item.marks != Marks {} { return :no_signs }
   if @tie is not none and item.pitch != @tie { return :broken_tie }
+  if item.marks.begins_slur and item.marks.ends_slur { return :slur_over_one_note }
+  if item.marks.begins_slur and @slur is not none { return :slur_already_open }
+  if item.marks.ends_slur and @slur is none { return :no_slur_open }
   none
 }

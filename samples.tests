@@ -72,9 +72,9 @@ pub fn pitch(name: Str) -> Pitch {
   Pitch { letter, alteration, octave: name[name.size - 1] - '0' }
 }
 
-// Reads a note or a rest, such as "f#4:8.", "c4~" or "r:2". With no value, it's a quarter.
+// Reads a note or a rest, such as "f#4:8.", "(c4", "d4)~" or "r:2". With no value, it's a quarter.
 pub fn item(word: Str, id: u64 = 0) -> Item {
-  (name, written_length) = word.trim_suffix("~").cut(':')
+  (name, written_length) = word.trim_chars(ascii_set("()~")).cut(':')
   length = written_length else "4"
   at = ["1", "2", "4", "8", "16", "32", "64", "128"].find(length.trim_chars("."))
     else panic("not a value")
@@ -83,7 +83,7 @@ pub fn item(word: Str, id: u64 = 0) -> Item {
     id,
     pitch: if name == "r" { none } else { pitch(name) },
     length: Length { value: Value.all[at], dots: u8(length.count(".")) },
-    marks: Marks { is_tied: word.ends_with("~") },
+    marks: Marks { is_tied: word.has('~'), begins_slur: word.has('('), ends_slur: word.has(')') },
   }
 }
 

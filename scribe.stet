@@ -13,8 +13,8 @@ import ./layout {
   links_are_right, no_bars, own_cells, points_at, shows_bars,
 }
 import ./line { Line, Link, linked_items }
-import ./music { Bar, Item }
-import ./phrasing { Open, open_after }
+import ./music { Bar, Item, Marks }
+import ./phrasing { Entry, Open, items_of }
 import ./reading {
   Reader, Sound, octave_sign_is_left_out_when_implied, proofread, reads_back, sound_of,
 }
@@ -81,7 +81,7 @@ pub spec fn Scribe.held(self) -> [Item] { linked_items(@finished) + @draft.items
 pub spec fn Scribe.bars(self) -> [Bar?] { @draft.earlier_bars + @draft.bars }
 
 // How many cells the items would take if they were written out next.
-pub spec fn Scribe.span(self, items: [Item]) -> Int { @draft.context.span(@style, items) }
+pub spec fn Scribe.span(self, entries: [Entry]) -> Int { @draft.context.span(@style, entries) }
 
 // This line has room for a measure of this many cells, or the rest of one, with its bar line.
 pub spec fn Scribe.can_hold(self, size: Int, bar: Bar) -> Bool {
@@ -90,27 +90,31 @@ pub spec fn Scribe.can_hold(self, size: Int, bar: Bar) -> Bool {
 }
 
 // The measure may be a repeat sign, by the rules in NOTES.md, and this line has room for that.
-pub spec fn Scribe.may_abbreviate(self, items: [Item], bar: Bar) -> Bool {
+pub spec fn Scribe.may_abbreviate(self, entries: [Entry], bar: Bar) -> Bool {
   bars = @bars()
-  start = @draft.links.size - items.size
-  last = items.last() else return false
+  start = @draft.links.size - entries.size
+  last = entries.last() else return false
   size = @style.signs.repeat.size
-    + if last.marks.is_tied { @style.signs.cells(:tie).size } else { 0 }
+    + if last.item.marks.is_tied { @style.signs.cells(:tie).size } else { 0 }
   start >= 0
-    and is_last_measure(bars, bars.size - items.size)
+    and is_last_measure(bars, bars.size - entries.size)
     and bars[bars.size - 1] == :single
-    and is_same_music(@draft.links[start..], items)
-    and items.any(item => item.pitch is not none)
-    and size < @span(items)
+    and is_same_music(@draft.links[start..], entries)
+    and @open().slur is none
+    and last.leaves_open().slur is none
+    and entries.any(entry => entry.item.pitch is not none)
+    and size < @span(entries)
     and @can_hold(size, bar)
 }
 
-spec fn is_same_music(links: [Link], items: [Item]) -> Bool {
-  links.size == items.size and every at, item in items {
+spec fn is_same_music(links: [Link], entries: [Entry]) -> Bool {
+  links.size == entries.size and every at, entry in entries {
     earlier = links[at].item
-    earlier.pitch == item.pitch
-      and earlier.length == item.length
-      and (earlier.marks.is_tied == item.marks.is_tied or at == items.size - 1)
+    earlier.pitch == entry.item.pitch
+      and earlier.length == entry.item.length
+      and earlier.marks.begins_slur == entry.item.marks.begins_slur
+      and earlier.marks.ends_slur == entry.item.marks.ends_slur
+      and (earlier.marks.is_tied == entry.item.marks.is_tied or at == entries.size - 1)
   }
 }
 
@@ -129,32 +133,37 @@ pub fn Scribe.is_in_measure(self) -> Bool {
 
 // Writes an item, on a new line if it doesn't fit on this one. `bar` is given with the last item of
 // a measure, since the two can't be parted.
-pub fn Scribe.write(edit self, item: Item, bar: Bar?) {
-  claim @held() == (old self).held() + [item]
+pub fn Scribe.write(edit self, entry: Entry, bar: Bar?) {
+  claim @held() == (old self).held() + [entry.item]
   claim @bars() == (old self).bars() + [bar]
 
-  if not @draft.has_room_for(@style, item, bar) { @end_line() }
-  @draft.write(@style, item)
+  if not @draft.has_room_for(@style, entry, bar) { @end_line() }
+  @draft.write(@style, entry)
   if bar is some(kind) { @draft.end_measure(@style, kind) }
 }
 
 // Writes the items and their bar line if they all fit on this line, and otherwise returns false.
-pub fn Scribe.try_whole(edit self, items: [Item], bar: Bar) -> Bool {
-  require not items.is_empty()
-  claim if result { @held() == (old self).held() + items } else { identical(self, old self) }
-  claim if result { @bars() == (old self).bars() + closed(no_bars(items), bar) }
-  claim result == (old self).can_hold((old self).span(items), bar)
+pub fn Scribe.try_whole(edit self, entries: [Entry], bar: Bar) -> Bool {
+  require not entries.is_empty()
+  claim if result {
+    @held() == (old self).held() + items_of(entries)
+  } else {
+    identical(self, old self)
+  }
+
+  claim if result { @bars() == (old self).bars() + closed(no_bars(entries), bar) }
+  claim result == (old self).can_hold((old self).span(entries), bar)
   claim @finished == old @finished
 
   room = @draft.room(@style) - bar_size(@style.signs, bar)
-  if not @draft.context.fits(@style, items, room) { return false }
-  for at, item in items {
-    invariant @draft.context.span(@style, items[at..]) + bar_size(@style.signs, bar)
+  if not @draft.context.fits(@style, entries, room) { return false }
+  for at, entry in entries {
+    invariant @draft.context.span(@style, entries[at..]) + bar_size(@style.signs, bar)
       <= @draft.room(@style)
     invariant at == 0 or (@draft.is_in_measure and @draft.ends_with_item())
-    invariant @draft.bars == (old @draft).bars + no_bars(items[..at])
+    invariant @draft.bars == (old @draft).bars + no_bars(entries[..at])
 
-    @draft.write(@style, item)
+    @draft.write(@style, entry)
   }
 
   @draft.end_measure(@style, bar)
@@ -162,22 +171,32 @@ pub fn Scribe.try_whole(edit self, items: [Item], bar: Bar) -> Bool {
 }
 
 // Writes a measure as the repeat sign if that's allowed and fits, and otherwise returns false.
-pub fn Scribe.try_repeat(edit self, items: [Item], bar: Bar) -> Bool {
-  claim if result { @held() == (old self).held() + items } else { identical(self, old self) }
-  claim if result { @bars() == (old self).bars() + closed(no_bars(items), bar) }
-  claim result == (old self).may_abbreviate(items, bar)
+pub fn Scribe.try_repeat(edit self, entries: [Entry], bar: Bar) -> Bool {
+  claim if result {
+    @held() == (old self).held() + items_of(entries)
+  } else {
+    identical(self, old self)
+  }
+
+  claim if result { @bars() == (old self).bars() + closed(no_bars(entries), bar) }
+  claim result == (old self).may_abbreviate(entries, bar)
   claim @finished == old @finished and if result { @ends_abbreviated() }
 
-  last = items.last() else return false
-  if not @draft.is_repeated_by(items) { return false }
+  last = entries.last() else return false
+  if not @draft.is_repeated_by(entries) { return false }
+
+  // No slur may enter or leave either measure. Their marks match, so one that entered the earlier
+  // measure would enter this one too.
+  if @open().slur is not none or last.leaves_open().slur is not none { return false }
+
   size = repeat_size(@style.signs, last)
   if size + bar_size(@style.signs, bar) > @draft.room(@style) { return false }
 
   // Rests are always written out, and so is a measure that the sign wouldn't shorten.
-  if items.all(item => item.pitch is none) { return false }
-  if @draft.context.fits(@style, items, size) { return false }
+  if entries.all(entry => entry.item.pitch is none) { return false }
+  if @draft.context.fits(@style, entries, size) { return false }
 
-  @draft.write_repeat(@style, items)
+  @draft.write_repeat(@style, entries)
   @draft.end_measure(@style, bar)
   true
 }
@@ -205,9 +224,9 @@ pub fn Scribe.take_lines(edit self) -> List<Line> {
 
 spec fn Draft.items(self) -> [Item] { @links.map(link => link.item) }
 
-fn Draft.has_room_for(self, style: Style, item: Item, bar: Bar?) -> Bool {
+fn Draft.has_room_for(self, style: Style, entry: Entry, bar: Bar?) -> Bool {
   ending = if bar is some(kind) { bar_size(style.signs, kind) } else { style.signs.hyphen.size }
-  @context.size_of(style, item) + ending <= @room(style)
+  @context.size_of(style, entry) + ending <= @room(style)
 }
 
 // Returns how many cells are left for the next item.
@@ -217,28 +236,31 @@ fn Draft.room(self, style: Style) -> Int {
 
 fn Draft.needs_space(self) -> Bool { not @is_in_measure and not @cells.is_empty() }
 
-fn Draft.is_repeated_by(self, items: [Item]) -> Bool {
+fn Draft.is_repeated_by(self, entries: [Entry]) -> Bool {
   claim if result {
     not @is_in_measure
       and @measure_start is some(start)
       and start <= @links.size
-      and @links[start..].map(link => sound_of(link.item)) == items.map(item => sound_of(item))
+      and @links[start..].map(link => sound_of(link.item))
+        == entries.map(entry => sound_of(entry.item))
   }
 
   claim result
     == (not @is_in_measure
       and @measure_start is some(start)
       and start <= @links.size
-      and is_same_music(@links[start..], items))
+      and is_same_music(@links[start..], entries))
 
   start = @measure_start else return false
-  if @is_in_measure or @links.size - start != items.size { return false }
-  for at, item in items {
+  if @is_in_measure or @links.size - start != entries.size { return false }
+  for at, entry in entries {
     earlier = @links[start + at].item
+    item = entry.item
     if item.pitch != earlier.pitch or item.length != earlier.length { return false }
 
     // A tie out of the measure is written after the repeat sign, and isn't compared.
-    if item.marks.is_tied != earlier.marks.is_tied and at < items.size - 1 { return false }
+    is_tied = if at == entries.size - 1 { item.marks.is_tied } else { earlier.marks.is_tied }
+    if item.marks != Marks { ..earlier.marks, is_tied } { return false }
   }
 
   true
@@ -259,20 +281,20 @@ fn Draft.begin_measure(edit self, style: Style) {
   @is_in_measure = true
 }
 
-fn Draft.write(edit self, style: Style, item: Item) {
+fn Draft.write(edit self, style: Style, entry: Entry) {
   proved require style.is_valid(), @is_sound(style), @is_linked(style.signs)
   proved require @is_barred(style.signs), @may_go_on(style.signs)
   claim @is_barred(style.signs) and @may_go_on(style.signs) and @bars == old @bars + [none]
   claim if (old self).knows_measure() { @knows_measure() }
   claim @is_linked(style.signs)
   claim @is_sound(style) and @ends_with_item() and @earlier == old @earlier
-  claim @room(style) == (old self).room(style) - (old @context).size_of(style, item)
-  claim @context == (old @context).after(style, item) and @is_in_measure
-  claim @items() == (old self).items() + [item]
+  claim @room(style) == (old self).room(style) - (old @context).size_of(style, entry)
+  claim @context == (old @context).after(style, entry) and @is_in_measure
+  claim @items() == (old self).items() + [entry.item]
 
   if not @is_in_measure { @begin_measure(style) }
   start = @cells.size
-  signs = @context.signs_for(style, item)
+  signs = @context.signs_for(style, entry)
   spec before = self
   for at, sign in signs {
     invariant @cells == before.cells + style.signs.spelled(signs[..at])
@@ -280,39 +302,45 @@ fn Draft.write(edit self, style: Style, item: Item) {
     @put(style.signs, sign)
   }
 
-  @links.push(Link { item, start, end: @cells.size })
+  @links.push(Link { item: entry.item, start, end: @cells.size })
   @bars = proof_only(@bars + [none])
-  @context = @context.after(style, item)
-  proof item_is_followed(style, before, self, item)
-  proof item_is_written_out(style, before.context, @cells, @links[@links.size - 1])
+  @context = @context.after(style, entry)
+  proof item_is_followed(style, before, self, entry)
+  proof item_is_written_out(style, before.context, entry, @cells, @links[@links.size - 1])
   proof links_outlast(style.signs, old @cells, @cells, old @links)
   proof joins_outlast(style.signs, (old self).line(), @cells, old @bars)
 }
 
 // The measure ends on the same note as the one before, so only its tie can change the context.
-fn Draft.write_repeat(edit self, style: Style, items: [Item]) {
-  proved require style.is_valid(), @is_sound(style), @is_repeated_by(items), not items.is_empty()
+fn Draft.write_repeat(edit self, style: Style, entries: [Entry]) {
+  proved require style.is_valid(),
+    @is_sound(style),
+    @is_repeated_by(entries),
+    not entries.is_empty()
   proved require @is_linked(style.signs), @is_barred(style.signs)
-  claim @is_barred(style.signs) and @bars == old @bars + no_bars(items)
+  claim @is_barred(style.signs) and @bars == old @bars + no_bars(entries)
   claim if (old self).knows_measure() { @knows_measure() }
   claim is_abbreviated(style.signs, @cells, @links[@links.size - 1])
   claim @is_linked(style.signs)
   claim @is_followed(style) and @ends_with_item() and @is_in_measure
-  claim @items() == (old self).items() + items
-  claim @room(style) == (old self).room(style) - repeat_size(style.signs, items[items.size - 1])
+  claim @items() == (old self).items() + items_of(entries)
+  claim @room(style) == (old self).room(style) - repeat_size(style.signs, entries[entries.size - 1])
 
   @begin_measure(style)
   start = @cells.size
   @put(style.signs, :repeat)
-  for item in items { @links.push(Link { item, start, end: @cells.size }) }
-  last = items[items.size - 1]
-  if last.marks.is_tied {
+  for entry in entries {
+    @links.push(Link { item: entry.item, start, end: @cells.size })
+  }
+
+  last = entries[entries.size - 1]
+  if last.item.marks.is_tied {
     @put(style.signs, :tie)
     @links[@links.size - 1].end = @cells.size
   }
 
-  @context.open = open_after(last)
-  @bars = proof_only(@bars + no_bars(items))
+  @context.open = last.leaves_open()
+  @bars = proof_only(@bars + no_bars(entries))
   proof links_outlast(style.signs, old @cells, @cells, old @links)
 }
 
@@ -391,8 +419,8 @@ table sign_of(bar: Bar) -> Sign? {
 }
 
 // The repeat sign, and the tie after it if the measure's last item has one.
-fn repeat_size(tables: SignTables, last: Item) -> Int {
-  tables.repeat.size + if last.marks.is_tied { tables.cells(:tie).size } else { 0 }
+fn repeat_size(tables: SignTables, last: Entry) -> Int {
+  tables.repeat.size + if last.item.marks.is_tied { tables.cells(:tie).size } else { 0 }
 }
 
 fn bar_size(tables: SignTables, bar: Bar) -> Size {

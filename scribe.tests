@@ -3,7 +3,7 @@ import ./samples { item, standard_style }
 fn write_all(edit scribe: Scribe, measure: Str, bar: Bar) {
   words = measure.words().list()
   for at, word in words {
-    scribe.write(item(word, u64(at)), if at == words.size - 1 { bar } else { none })
+    scribe.write(Entry { item: item(word, u64(at)) }, if at == words.size - 1 { bar } else { none })
   }
 }
 

@@ -73,13 +73,20 @@ proof fn links_outlast(tables: SignTables, cells: [Cell], longer: [Cell], links:
 }
 
 // The signs that are chosen for an item spell its own cells.
-proof fn item_is_written_out(style: Style, context: Context, cells: [Cell], link: Link) {
-  require points_at(cells, link, style.signs.spelled(context.signs_for(style, link.item)))
+proof fn item_is_written_out(
+  style: Style,
+  context: Context,
+  entry: Entry,
+  cells: [Cell],
+  link: Link,
+) {
+  require points_at(cells, link, style.signs.spelled(context.signs_for(style, entry)))
+  require link.item == entry.item
   claim is_written_out(style.signs, cells, link)
   claim if context.previous is none { has_octave_sign(style.signs, cells, link) }
 
   item = link.item
-  signs = context.signs_for(style, item)
+  signs = context.signs_for(style, entry)
   count = signs.size - item.length.dots
   accidental = item.pitch is some(pitch) and context.accidentals.needs_sign(style.key, pitch)
   octave = if item.pitch is some(pitch) {

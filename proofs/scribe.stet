@@ -43,49 +43,49 @@ spec fn Draft.ends_with_item(self) -> Bool {
 }
 
 // Writing an item's signs and adding its link keeps a draft sound.
-proof fn item_is_followed(style: Style, before: Draft, after: Draft, item: Item) {
-  spec signs = before.context.signs_for(style, item)
+proof fn item_is_followed(style: Style, before: Draft, after: Draft, entry: Entry) {
+  spec signs = before.context.signs_for(style, entry)
 
   require style.is_valid(), before.is_followed(style), before.is_in_measure
   require before.signs.last() is none | some(:space | :note(_, _) | :rest(_) | :dot)
   require after.signs == before.signs + signs, after.cells == style.signs.spelled(after.signs)
   require after.links.map(link => sound_of(link.item))
-    == before.links.map(link => sound_of(link.item)) + [sound_of(item)]
-  require after.context == before.context.after(style, item), after.is_in_measure
+    == before.links.map(link => sound_of(link.item)) + [sound_of(entry.item)]
+  require after.context == before.context.after(style, entry), after.is_in_measure
   require after.earlier == before.earlier, after.measure_start == before.measure_start
 
   claim after.is_sound(style) and after.ends_with_item()
 
   if proofread(style, before.earlier) is some(start) and before.reader(style) is some(reader) {
-    item_reads_back(style, before.context, item, reader)
+    item_reads_back(style, before.context, entry, reader)
     read_in_two(style, start, before.signs, signs)
   }
 }
 
 // A reader who remembers what the context says gets the item from the signs that it chose.
-proof fn item_reads_back(style: Style, context: Context, item: Item, reader: Reader) {
+proof fn item_reads_back(style: Style, context: Context, entry: Entry, reader: Reader) {
   require style.intervals.find_ambiguity() is none
   require reader.previous == context.previous, reader.in_force == context.accidentals.in_force
   require reader.accidental is none, reader.octave is none
 
-  spec after = context.after(style, item)
-  claim reader.read(style, context.signs_for(style, item)) == Reader {
+  spec after = context.after(style, entry)
+  claim reader.read(style, context.signs_for(style, entry)) == Reader {
     ..reader,
-    heard: reader.heard + [sound_of(item)],
+    heard: reader.heard + [sound_of(entry.item)],
     previous: after.previous,
     in_force: after.accidentals.in_force,
   }
 
-  signs = context.signs_for(style, item)
-  count = signs.size - item.length.dots
+  signs = context.signs_for(style, entry)
+  count = signs.size - entry.item.length.dots
   undotted = Reader {
     ..reader,
-    heard: reader.heard + [Sound { ..sound_of(item), dots: 0 }],
+    heard: reader.heard + [Sound { ..sound_of(entry.item), dots: 0 }],
     previous: after.previous,
     in_force: after.accidentals.in_force,
   }
 
-  if item.pitch is some(pitch) {
+  if entry.item.pitch is some(pitch) {
     if context.previous is some(previous) {
       octave_sign_is_left_out_when_implied(style.intervals, previous, pitch)
     }
@@ -102,7 +102,7 @@ proof fn item_reads_back(style: Style, context: Context, item: Item, reader: Rea
 
     prove reader.read(style, signs[..count - 1]) == signed
 
-    prove signed.read_note(style, shape_of(item.length.value), pitch.letter) == undotted
+    prove signed.read_note(style, shape_of(entry.item.length.value), pitch.letter) == undotted
   }
 
   prove reader.read(style, signs[..count]) == undotted
