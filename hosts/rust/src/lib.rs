@@ -20,7 +20,9 @@ pub fn transcribe(style: &Style, melody: &str) -> Result<Vec<Line>, Box<dyn Erro
 
 fn push(writer: &mut Writer, id: u64, word: &str) -> Result<Vec<Line>, Box<dyn Error>> {
     Ok(match parse_event(word).ok_or("not a note, a rest or a bar line")? {
-        Event::Note(pitch, length) => writer.push_note(id, &pitch, &length)?,
+        Event::Note(pitch, length, marks) => {
+            writer.push_marked_note(id, &pitch, &length, &marks)?
+        }
         Event::Rest(length) => writer.push_rest(id, &length)?,
         Event::Bar(bar) => writer.push_bar(bar)?,
     })

@@ -1,22 +1,32 @@
 //! A small text notation, which stands in for the service's score import.
-use stet_braille::{Alteration, Bar, Length, Letter, Pitch, Value};
+use stet_braille::{Alteration, Bar, Length, Letter, Marks, Pitch, Value};
 
 pub enum Event {
-    Note(Pitch, Length),
+    Note(Pitch, Length, Marks),
     Rest(Length),
     Bar(Bar),
 }
 
 /// Reads a note such as `f#4:8.`, a rest such as `r:2`, or one of `|`, `||` and `|]`. A note or a
-/// rest with no value is a quarter.
+/// rest with no value is a quarter. A note may have `(` before it to begin a slur, and after it `)`
+/// to end one and then `~` for a tie.
 pub fn parse_event(word: &str) -> Option<Event> {
     Some(match word.split_once(':').unwrap_or((word, "4")) {
         _ if word == "|" => Event::Bar(Bar::Single),
         _ if word == "||" => Event::Bar(Bar::Sectional),
         _ if word == "|]" => Event::Bar(Bar::Final),
         ("r", length) => Event::Rest(parse_length(length)?),
-        (pitch, length) => Event::Note(parse_pitch(pitch)?, parse_length(length)?),
+        _ => parse_note(word)?,
     })
+}
+
+fn parse_note(word: &str) -> Option<Event> {
+    let (word, begins_slur) = word.strip_prefix('(').map_or((word, false), |rest| (rest, true));
+    let (word, is_tied) = word.strip_suffix('~').map_or((word, false), |rest| (rest, true));
+    let (word, ends_slur) = word.strip_suffix(')').map_or((word, false), |rest| (rest, true));
+    let (pitch, length) = word.split_once(':').unwrap_or((word, "4"));
+    let marks = Marks { is_tied, begins_slur, ends_slur };
+    Some(Event::Note(parse_pitch(pitch)?, parse_length(length)?, marks))
 }
 
 fn parse_pitch(name: &str) -> Option<Pitch> {

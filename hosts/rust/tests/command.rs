@@ -37,3 +37,25 @@ fn a_bad_word_is_named() {
         "transcribe: word 3 (|): a bar line has to come after a note or a rest\n"
     );
 }
+
+#[test]
+fn ties_and_slurs_are_printed() {
+    let melody = "(c4 d4 e4 f4 g4 a4:2.)~ (a4 b4)";
+    assert_eq!(run(&["0", "40"], melody).unwrap(), "⠰⠃⠐⠹⠱⠫⠻⠳⠎⠄⠘⠆⠈⠉⠪⠉⠺  words 1-8\n");
+}
+
+#[test]
+fn a_bad_mark_is_named() {
+    for (melody, complaint) in [
+        ("c4~ r", "2 (r): a tie has to reach a note with the same letter, alteration and octave"),
+        ("(c4 (d4", "2 ((d4): a slur can't begin while another is open"),
+        ("c4)", "1 (c4)): there's no slur to end"),
+        ("(c4)", "1 ((c4)): a note can't both begin and end a slur"),
+        ("(c4 d4~)", "2 (d4~)): not a note, a rest or a bar line"),
+        ("(r", "1 ((r): not a note, a rest or a bar line"),
+        ("r:2~", "1 (r:2~): not a note, a rest or a bar line"),
+    ] {
+        let expected = format!("transcribe: word {complaint}\n");
+        assert_eq!(run(&["0", "40"], melody).unwrap_err(), expected);
+    }
+}

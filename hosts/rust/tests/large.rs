@@ -1,7 +1,8 @@
 //! Melodies far longer than any real one, to show that the work grows only with their length.
 use std::time::{Duration, Instant};
 use stet_braille::Style;
-use transcribe::{tables::plain_style, transcribe};
+use transcribe::tables::{plain_style, standard_style};
+use transcribe::transcribe;
 
 fn write_a_million(phrase: &str, style: &Style) {
     let is_item = |word: &&str| !word.starts_with('|');
@@ -30,5 +31,15 @@ fn in_measures() {
 fn with_no_bar_lines() {
     for width in [12, 40, 500_000, 1 << 56] {
         write_a_million("c4 f#4:8. r f4 e##0:2.... ", &plain_style(-3, width));
+    }
+}
+
+#[test]
+fn with_ties_and_slurs() {
+    let long_slur = format!("(c4 {} c4) ", "d4 r | ".repeat(400_000));
+    for width in [16, 1 << 56] {
+        for phrase in ["(c4 | f#4~ | f#4) (g4 r a4) ", "f#4~ ", "f#4:2.~ | ", &long_slur] {
+            write_a_million(phrase, &standard_style(-3, width));
+        }
     }
 }

@@ -44,3 +44,27 @@ fn a_refused_push_leaves_the_writer_as_it_was() {
     assert!(writer.push_rest(3, &Length { dots: 5, ..QUARTER }).is_err());
     assert_eq!(writer.finish().unwrap()[0].cells, b"\"?");
 }
+
+#[test]
+fn a_link_gives_back_its_marks() {
+    let lines = transcribe(&standard_style(0, 40), "(c4 d4)~").unwrap();
+    assert_eq!(lines[0].cells, b"\"?C:@C");
+    let marks: Vec<_> = lines[0].links.iter().map(|link| &link.item.marks).collect();
+    assert_eq!(marks[0], &Marks { is_tied: false, begins_slur: true, ends_slur: false });
+    assert_eq!(marks[1], &Marks { is_tied: true, begins_slur: false, ends_slur: true });
+}
+
+#[test]
+fn a_refused_mark_comes_with_its_reason() {
+    let tied = Marks { is_tied: true, begins_slur: false, ends_slur: false };
+    let mut writer = Writer::new(&plain_style(0, 12)).unwrap();
+    let refused = writer.push_marked_note(1, &MIDDLE_C, &QUARTER, &tied);
+    assert!(matches!(refused, Err(stet::Error::Failed(BadPhrasing::NoSigns))));
+
+    let mut writer = Writer::new(&standard_style(0, 16)).unwrap();
+    writer.push_marked_note(1, &MIDDLE_C, &QUARTER, &tied).unwrap();
+    let refused = writer.push_rest(2, &QUARTER);
+    assert!(matches!(refused, Err(stet::Error::Failed(BadPhrasing::BrokenTie))));
+    writer.push_note(3, &MIDDLE_C, &QUARTER).unwrap();
+    assert_eq!(writer.finish().unwrap()[0].cells, b"\"?@C?");
+}
