@@ -2,7 +2,7 @@
 
 import ./braille { Writer }
 import ./line { Line }
-import ./music { Alteration, Bar, Item, Key, Length, Letter, Pitch, Value }
+import ./music { Alteration, Bar, Item, Key, Length, Letter, Marks, Pitch, Value }
 import ./style { Style }
 
 // If it's left open, `finish` is called in place of its last bar line.
@@ -19,10 +19,10 @@ pub data Measure {
 }
 
 pub data Variation { place: u8, part: Part }
-pub type Part = value | dots | alteration | octave
+pub type Part = value | dots | alteration | octave | tie | slur
 
 // Mostly small moves among the key's own notes, so that signs are often left out.
-pub data Step { move: Move, alteration: Alteration?, length: Length }
+pub data Step { move: Move, alteration: Alteration?, length: Length, marks: Marks? }
 
 pub type Move = rest | by(Steps) | to(Position)
 pub type Steps = Int where -8 <= it <= 8
@@ -31,7 +31,8 @@ pub type Position = Int where 0 <= it <= 62
 // A note or a rest, and the bar line that's pushed after it.
 pub data Event { item: Item, bar: Bar? }
 
-pub fn Melody.events(self, key: Key) -> List<Event> {
+// It has ties and slurs if the style has their signs.
+pub fn Melody.events(self, style: Style) -> List<Event> {
   var events = List<Event>(), position = 28
   for measure in @measures {
     var items = List<Item>()
@@ -43,12 +44,13 @@ pub fn Melody.events(self, key: Key) -> List<Event> {
       }
 
       letter = Letter.all[position % 7]
-      alteration = step.alteration else in_key(key, letter)
+      alteration = step.alteration else in_key(style.key, letter)
       pitch = Pitch { letter, alteration, octave: u8(position / 7) }
       items.push(Item {
         id: 0,
         pitch: if step.move is :rest { none } else { pitch },
         length: step.length,
+        marks: step.marks else Marks {},
       })
     }
 
@@ -66,7 +68,30 @@ pub fn Melody.events(self, key: Key) -> List<Event> {
   }
 
   if @is_left_open and not events.is_empty() { events[events.size - 1].bar = none }
+  if style.signs.phrasing is none {
+    for edit event in events { event.item.marks = Marks {} }
+  }
+
+  mend_marks(edit events)
   events
+}
+
+// Gives a note that a tie reaches the same pitch, and drops the marks that would be refused.
+fn mend_marks(edit events: List<Event>) {
+  var is_in_slur = false
+  for at in 0..events.size {
+    is_reached = at > 0 and events[at - 1].item.marks.is_tied
+    if events[at].item.pitch is none {
+      events[at].item.marks = Marks {}
+      if is_reached { events[at - 1].item.marks.is_tied = false }
+    } else if is_reached {
+      events[at].item.pitch = events[at - 1].item.pitch
+    }
+
+    edit marks = events[at].item.marks
+    if is_in_slur { marks.begins_slur = false } else { marks.ends_slur = false }
+    if marks.begins_slur or marks.ends_slur { is_in_slur = marks.begins_slur }
+  }
 }
 
 fn vary(edit item: Item, part: Part) {
@@ -78,6 +103,8 @@ fn vary(edit item: Item, part: Part) {
       pitch.alteration = Alteration.all[(Int(pitch.alteration) + 1) % 5]
     }
     :octave => if edit item.pitch is some(pitch) { pitch.octave = (pitch.octave + 1) % 9 }
+    :tie => item.marks.is_tied = not item.marks.is_tied
+    :slur => item.marks.begins_slur = not item.marks.begins_slur
   }
 }
 
@@ -91,7 +118,11 @@ pub fn transcribe(style: Style, events: [Event]) -> List<Line> {
   for event in events {
     item = event.item
     lines += if item.pitch is some(pitch) {
-      writer.push_note(item.id, pitch, item.length)
+      if item.marks == Marks {} {
+        writer.push_note(item.id, pitch, item.length)
+      } else {
+        writer.push_marked_note(item.id, pitch, item.length, item.marks)
+      }
     } else {
       writer.push_rest(item.id, item.length)
     }

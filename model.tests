@@ -4,8 +4,8 @@
 import ./line { Line, Link }
 import ./melodies { Event, Melody, bar_after, in_key, transcribe }
 import ./music { Bar, Item, Key, Pitch }
-import ./samples { item, standard_style }
-import ./signs { Cell }
+import ./samples { item, phrased_style, standard_style }
+import ./signs { Cell, PhrasingSigns }
 import ./style { Style }
 import ./styles { Plan, Spare }
 
@@ -56,6 +56,8 @@ fn Model.line(self, from: Int, to: Int) -> Line {
       if not is_abbreviated {
         start = cells.size
         cells += @written(from, at)
+      } else if at == last {
+        cells += @tie(at)
       }
 
       links.push(Link { item: @events[at].item, start, end: cells.size })
@@ -84,18 +86,50 @@ fn Model.is_abbreviated(self, from: Int, first: Int) -> Bool {
   before >= from
     and @music(before, first) == @music(first, end)
     and @events[first..end].any(event => event.item.pitch is not none)
-    and @style.signs.repeat.size < size
+    and @style.signs.repeat.size + @tie(end - 1).size < size
+    and not [before, first, end].any(at => @is_slurred_into(at))
 }
 
+// This leaves out a tie from the last item.
 fn Model.music(self, first: Int, end: Int) -> List<Item> {
-  @events[first..end].map(event => Item { ..event.item, id: 0 })
+  var items = @events[first..end].map(event => Item { ..event.item, id: 0 })
+  items[items.size - 1].marks.is_tied = false
+  items
+}
+
+// Returns the first note of the slur that's still open when this item comes, if one is.
+fn Model.slur_before(self, at: Int) -> Int? {
+  for back in reverse 0..at {
+    if @events[back].item.marks.ends_slur { return none }
+    if @events[back].item.marks.begins_slur { return back }
+  }
+
+  none
+}
+
+fn Model.is_slurred_into(self, at: Int) -> Bool { @slur_before(at) is not none }
+
+fn Model.is_in_short_slur(self, at: Int) -> Bool {
+  first = if @events[at].item.marks.begins_slur { at } else { @slur_before(at) else return false }
+  count = 1 + (@events[first..].find_where(event => event.item.marks.ends_slur) else return false)
+  count <= 4 and @events[first..first + count].all(event => event.item.pitch is not none)
+}
+
+fn Model.phrasing(self) -> PhrasingSigns {
+  @style.signs.phrasing else panic("it has no marks then")
+}
+
+fn Model.tie(self, at: Int) -> List<Cell> {
+  if @events[at].item.marks.is_tied { @phrasing().tie } else { [] }
 }
 
 fn Model.written(self, from: Int, at: Int) -> List<Cell> {
   signs = @style.signs
-  Item { pitch: sound, length, .. } = @events[at].item
+  Item { pitch: sound, length, marks, .. } = @events[at].item
   row = Int(length.value) % 4
+  is_short = @is_in_short_slur(at)
   var cells = List<Cell>()
+  if marks.begins_slur and not is_short { cells += @phrasing().opening_bracket }
   if sound is some(pitch) {
     if @has_accidental(from, at, pitch) { cells += signs.accidentals[Int(pitch.alteration)] }
     if @has_octave_sign(from, at, pitch) { cells += signs.octaves[pitch.octave] }
@@ -105,14 +139,28 @@ fn Model.written(self, from: Int, at: Int) -> List<Cell> {
   }
 
   for _ in 0..length.dots { cells += signs.dot }
-  cells
+  if is_short and not marks.ends_slur { cells += @phrasing().slur }
+  if marks.ends_slur and not is_short { cells += @phrasing().closing_bracket }
+  cells + @tie(at)
+}
+
+// A tie reaches the note, and it neither begins a line nor follows a double bar.
+fn Model.is_held_over(self, from: Int, at: Int) -> Bool {
+  at > from and @events[at - 1].item.marks.is_tied and @bar(at - 1) is none | some(:single)
 }
 
 fn Model.has_accidental(self, from: Int, at: Int, pitch: Pitch) -> Bool {
+  if @is_held_over(from, at) { return false }
+
   usual = in_key(@style.key, pitch.letter)
   for back in reverse @measure_start(at)..at {
     earlier = @events[back].item.pitch else continue
     if height(earlier) != height(pitch) { continue }
+    if @is_held_over(from, back) {
+      if back > @measure_start(at) { continue }
+      if earlier.alteration != usual { return true }
+    }
+
     return pitch.alteration != earlier.alteration or (back < from and earlier.alteration != usual)
   }
 
@@ -151,16 +199,22 @@ test "the library writes what the model does, with the standard signs" (
   key: Key,
   spare: Spare,
 ) {
-  expect_agreement(standard_style(12 + spare, key), melody.events(key))
+  style = standard_style(12 + spare, key)
+  expect_agreement(style, melody.events(style))
+}
+
+test "and with their ties and slurs" (melody: Melody, key: Key, spare: Spare) {
+  style = phrased_style(16 + spare, key)
+  expect_agreement(style, melody.events(style))
 }
 
 test "and with any signs and rules" (melody: Melody, plan: Plan) {
-  expect_agreement(plan.style(), melody.events(plan.key))
+  expect_agreement(plan.style(), melody.events(plan.style()))
 }
 
 // Few generated measures are longer than a line.
 test "and where measures run over several lines" (melody: Melody, plan: Plan, period: u8) {
-  var events = melody.events(plan.key)
+  var events = melody.events(plan.style())
   for at, edit event in events {
     if (at + 1) % (Int(period) + 1) != 0 { event.bar = none }
   }
@@ -179,4 +233,14 @@ test "and for a measure of each length, up to several lines" {
     measure = List.filled(count, Event { item: sound, bar: none }) + [last]
     expect_agreement(style, [Event { item: item("r"), bar: :single }] + measure + measure)
   }
+}
+
+test "a melody without ties or slurs is written as if the tables had no signs for them" (
+  melody: Melody,
+  key: Key,
+  spare: Spare,
+) {
+  style = standard_style(16 + spare, key)
+  events = melody.events(style)
+  expect transcribe(phrased_style(16 + spare, key), events) == transcribe(style, events)
 }

@@ -117,7 +117,7 @@ test "someone who reads from the top finds each item where its link says, and ea
   key: Key,
   width: Width,
 ) {
-  events = melody.events(key)
+  events = melody.events(standard_style(width, key))
   lines = transcribe(standard_style(width, key), events)
   var reader = Reader { key, has_read_from_top: true }
   for line in lines {
@@ -129,7 +129,7 @@ test "someone who reads from the top finds each item where its link says, and ea
 }
 
 test "so does someone who starts at any line" (melody: Melody, key: Key, width: Width) {
-  events = melody.events(key)
+  events = melody.events(standard_style(width, key))
   for line in transcribe(standard_style(width, key), events) {
     var reader = Reader { key, has_read_from_top: false }
     expect reader.read_line(line.cells) == expected(events, line)
@@ -141,7 +141,7 @@ test "lines fit, and have a hyphen just where a measure is divided" (
   key: Key,
   width: Width,
 ) {
-  events = melody.events(key)
+  events = melody.events(standard_style(width, key))
   var done = 0
   for line in transcribe(standard_style(width, key), events) {
     expect 0 < line.cells.size <= width
