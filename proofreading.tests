@@ -3,20 +3,35 @@
 
 import ./line { Line }
 import ./melodies { Event, Melody, bar_after, in_key, transcribe }
-import ./music { Alteration, Bar, Key, Letter, Pitch }
-import ./samples { standard_style }
+import ./music { Alteration, Bar, Key, Letter, Marks, Pitch }
+import ./samples { phrased_style, standard_style }
+import ./style { Style }
 
 type Width = Int where 12 <= it <= 42
 
+// With ties and slurs, the widest note has four more cells.
+fn style_of(width: Width, key: Key, is_phrased: Bool) -> Style {
+  if is_phrased { phrased_style(width + 4, key) } else { standard_style(width, key) }
+}
+
 // A note or a rest as it was read, with the bar line after it. `value` is 0 for a whole or a 16th,
 // and 3 for an eighth.
-data Heard { pitch: Pitch?, value: Int, dots: Int, start: Int, end: Int, bar: Bar? = none }
+data Heard {
+  pitch: Pitch?,
+  value: Int,
+  dots: Int,
+  marks: Marks = Marks {},
+  start: Int,
+  end: Int,
+  bar: Bar? = none,
+}
 
 fn expected(events: [Event], line: Line) -> List<Heard> {
   line.links.map(link => Heard {
     pitch: link.item.pitch,
     value: Int(link.item.length.value) % 4,
     dots: link.item.length.dots,
+    marks: link.item.marks,
     start: link.start,
     end: link.end,
     bar: bar_after(events, Int(link.item.id)),
@@ -31,6 +46,11 @@ data Reader {
   altered: Map<(Letter, u8), Alteration> = Map(),
   previous: Pitch? = none,
   is_runover: Bool = false,
+  // The last note had a tie, or a slur sign.
+  is_tied: Bool = false,
+  is_slurred: Bool = false,
+  // A tie brought these into the measure with no sign, though they depart from the key.
+  carried: Set<(Letter, u8)> = Set(),
 }
 
 fn Reader.read_line(edit self, cells: [u8]) -> List<Heard> {
@@ -41,9 +61,12 @@ fn Reader.read_line(edit self, cells: [u8]) -> List<Heard> {
     music =
       word.strip_suffix(`"`) else word.strip_suffix("<K'") else word.strip_suffix("<K") else word
     expect not music.is_empty()
-    if music == "7" {
+    if music == "7" or music == "7@C" {
       expect not before.is_empty()
       before = before.map(each => Heard { ..each, start: at, end: at + 1 })
+      @is_tied = music == "7@C"
+      before[before.size - 1].marks.is_tied = @is_tied
+      before[before.size - 1].end = at + music.size
     } else {
       before = []
       var next = at
@@ -56,7 +79,13 @@ fn Reader.read_line(edit self, cells: [u8]) -> List<Heard> {
     heard += before
     heard[heard.size - 1].bar = bar_shown_by(word[music.size..])
     at += word.size + 1
-    if is_divided { expect at > cells.size } else { @altered.clear() }
+    if is_divided {
+      expect at > cells.size
+    } else {
+      @altered.clear()
+      @carried.clear()
+    }
+
     if music.size < word.size { @previous = none }
     if music.size < word.size or @is_runover { before = [] }
     @is_runover = is_divided
@@ -74,8 +103,28 @@ fn bar_shown_by(ending: [u8]) -> Bar? {
   }
 }
 
-// Also expects that each sign was needed, though a runover may restate an accidental.
 fn Reader.read_item(edit self, cells: [u8], start: Int) -> Heard {
+  has_opening = cells[start..].starts_with(";B")
+  sound = @read_sound(cells, if has_opening { start + 2 } else { start })
+  var end = sound.end
+  has_slur = cells[end..].starts_with("C")
+  has_closing = cells[end..].starts_with("^2")
+  end += if has_slur { 1 } else if has_closing { 2 } else { 0 }
+  @is_tied = cells[end..].starts_with("@C")
+  if @is_tied { end += 2 }
+
+  marks = Marks {
+    is_tied: @is_tied,
+    begins_slur: has_opening or (has_slur and not @is_slurred),
+    ends_slur: has_closing or (@is_slurred and not has_slur),
+  }
+
+  @is_slurred = has_slur
+  Heard { ..sound, marks, start, end }
+}
+
+// Also expects that each sign was needed, though a runover may restate an accidental.
+fn Reader.read_sound(edit self, cells: [u8], start: Int) -> Heard {
   octave_at = cells.skip(start, ascii_set("<*%"))
   note_at = cells.skip(octave_at, ascii_set(`@^_".;,`))
   end = cells.skip(note_at + 1, "'")
@@ -95,11 +144,18 @@ fn Reader.read_item(edit self, cells: [u8], start: Int) -> Heard {
 
   signed = ["<<", "<", "*", "%", "%%"].find(cells[start..octave_at].utf8_lossy())
   in_force = @altered.get((letter, octave)) else in_key(@key, letter)
-  alteration = signed.map(place => Alteration.all[place]) else in_force
-  if signed is not none {
-    is_restated = @is_runover and @altered.has((letter, octave))
+  var alteration = signed.map(place => Alteration.all[place]) else in_force
+  if @is_tied and @previous is some(held) {
+    expect signed is none and (letter, octave) == (held.letter, held.octave)
+    alteration = held.alteration
+    if alteration != in_force { @carried.add((letter, octave)) }
+  } else if signed is not none {
+    is_restated = @carried.has((letter, octave)) or (@is_runover and @altered.has((letter, octave)))
     if @has_read_from_top { expect alteration != in_force or is_restated }
     @altered[(letter, octave)] = alteration
+    _ = @carried.swap_remove((letter, octave))
+  } else {
+    expect not @carried.has((letter, octave))
   }
 
   @previous = Pitch { letter, alteration, octave }
@@ -117,8 +173,9 @@ test "someone who reads from the top finds each item where its link says, and ea
   key: Key,
   width: Width,
 ) {
-  events = melody.events(standard_style(width, key))
-  lines = transcribe(standard_style(width, key), events)
+  style = style_of(width, key, each(false, true))
+  events = melody.events(style)
+  lines = transcribe(style, events)
   var reader = Reader { key, has_read_from_top: true }
   for line in lines {
     expect reader.read_line(line.cells) == expected(events, line)
@@ -128,11 +185,22 @@ test "someone who reads from the top finds each item where its link says, and ea
     == events.map(event => event.item)
 }
 
+fn without_first_slur(take heard: List<Heard>) -> List<Heard> {
+  var kept = heard
+  kept[0].marks = Marks { is_tied: kept[0].marks.is_tied }
+  kept
+}
+
 test "so does someone who starts at any line" (melody: Melody, key: Key, width: Width) {
-  events = melody.events(standard_style(width, key))
-  for line in transcribe(standard_style(width, key), events) {
+  style = style_of(width, key, each(false, true))
+  events = melody.events(style)
+  for line in transcribe(style, events) {
     var reader = Reader { key, has_read_from_top: false }
-    expect reader.read_line(line.cells) == expected(events, line)
+
+    // No slur is restated, so this reader can't tell whether one reaches the line's first note.
+    heard = reader.read_line(line.cells)
+    pushed = expected(events, line)
+    expect without_first_slur(heard) == without_first_slur(pushed)
   }
 }
 
@@ -141,15 +209,17 @@ test "lines fit, and have a hyphen just where a measure is divided" (
   key: Key,
   width: Width,
 ) {
-  events = melody.events(standard_style(width, key))
+  style = style_of(width, key, each(false, true))
+  events = melody.events(style)
   var done = 0
-  for line in transcribe(standard_style(width, key), events) {
-    expect 0 < line.cells.size <= width
+  for line in transcribe(style, events) {
+    expect 0 < line.cells.size <= style.width
     done += line.links.size
     is_divided = bar_after(events, done - 1) is none
     expect line.cells.ends_with(`"`) == is_divided
 
     // A divided measure starts its own line, and fills it but for less than the widest note.
+    // Ties and slurs add as much to that as to the line.
     if is_divided {
       expect not line.cells.has(' ') and line.cells.size > width - 11
     }
