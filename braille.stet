@@ -6,7 +6,10 @@ import ./fitter { Fitter }
 import ./layout { closed, first_note_is_marked, is_open, links_are_right, shows_bars }
 import ./line { Line, linked_items }
 import ./music { Bar, Item, Length, Marks, Pitch }
-import ./phrasing { BadPhrasing, Entry, Form, Open, max_short_slur, settled_form }
+import ./phrasing {
+  BadPhrasing, Entry, Form, Open, ends_in_slur, max_short_slur, may_follow, settled_form,
+  tied_pitch,
+}
 import ./reading { reads_back }
 import ./starting { any_line_reads_alone, reads_alone }
 import ./style { BadStyle, Style }
@@ -22,6 +25,14 @@ pub type Writer { fitter: Fitter, undecided: List<Undecided> = [] }
 
   // However long a slur is, only its first few notes wait for its form.
   claim @undecided.size < max_short_slur
+  claim every each in @undecided { not each.item.marks.ends_slur }
+  claim may_release(@fitter, @undecided, :short) and may_release(@fitter, @undecided, :long)
+  claim @fitter.open().slur != :short
+  claim @style().signs.phrasing is not none or @open() == Open {}
+
+  // What's open is what the items so far have left open.
+  claim @open().tie == tied_pitch(@pushed())
+  claim (@open().slur is not none) == ends_in_slur(@pushed())
 
 // A note of a slur that may still be short, and the bar line that was pushed after it.
 data Undecided { item: Item, bar: Bar? = none }
@@ -40,6 +51,8 @@ spec fn Writer.returned(self) -> [Line] { @fitter.scribe.handed_over }
 
 // The items that have been pushed, and haven't come back yet.
 spec fn Writer.held(self) -> [Item] { @fitter.held() + @undecided.map(each => each.item) }
+
+spec fn Writer.pushed(self) -> [Item] { linked_items(@returned()) + @held() }
 
 // The bar line that was pushed after each item, if any, from the start of the melody.
 spec fn Writer.bars(self) -> [Bar?] { @fitter.bars() + @undecided.map(each => each.bar) }
@@ -68,6 +81,7 @@ export fn Writer.new(take style: Style) -> Writer fails BadStyle {
 export fn Writer.push_note(edit self, id: u64, pitch: Pitch, length: Length) -> List<Line>
     fails BadPhrasing {
   spec item = Item { id, pitch, length }
+  claim succeeds == may_follow(@style().signs, (old self).pushed(), item)
   claim if succeeds { @has_taken(old self, item, result) } else { identical(self, old self) }
 
   @push(Item { id, pitch, length })
@@ -82,6 +96,7 @@ export fn Writer.push_marked_note(
   marks: Marks,
 ) -> List<Line> fails BadPhrasing {
   spec item = Item { id, pitch, length, marks }
+  claim succeeds == may_follow(@style().signs, (old self).pushed(), item)
   claim if succeeds { @has_taken(old self, item, result) } else { identical(self, old self) }
 
   @push(Item { id, pitch, length, marks })
@@ -90,6 +105,7 @@ export fn Writer.push_marked_note(
 // `id` comes back in the rest's link.
 export fn Writer.push_rest(edit self, id: u64, length: Length) -> List<Line> fails BadPhrasing {
   spec item = Item { id, pitch: none, length }
+  claim succeeds == may_follow(@style().signs, (old self).pushed(), item)
   claim if succeeds { @has_taken(old self, item, result) } else { identical(self, old self) }
 
   @push(Item { id, pitch: none, length })
@@ -153,6 +169,8 @@ export fn Writer.finish(take self) -> List<Line> {
 }
 
 fn Writer.push(edit self, item: Item) -> List<Line> fails BadPhrasing {
+  require item.pitch is not none or item.marks == Marks {}
+  claim succeeds == may_follow(@style().signs, (old self).pushed(), item)
   claim if succeeds { @has_taken(old self, item, result) } else { identical(self, old self) }
 
   open = @open()
@@ -167,7 +185,14 @@ fn Writer.push(edit self, item: Item) -> List<Line> fails BadPhrasing {
     @fitter.push(Entry { item, slur: open.slur })
   }
 
-  @fitter.take_lines()
+  prove (@open().slur is not none)
+    == (item.marks.begins_slur or (not item.marks.ends_slur and open.slur is not none))
+  prove @pushed() == (old self).pushed() + [item]
+  prove (@open().slur is not none) == ends_in_slur(@pushed())
+  spec before = self
+  lines = @fitter.take_lines()
+  prove @pushed() == before.pushed() and @open() == before.open()
+  lines
 }
 
 fn Writer.open(self) -> Open {
@@ -177,8 +202,27 @@ fn Writer.open(self) -> Open {
 
 // Passes on the items that were waiting for their slur's form.
 fn release(edit fitter: Fitter, undecided: [Undecided], form: Form) {
-  for each in undecided {
+  proved require may_release(fitter, undecided, form)
+  claim fitter.held() == (old fitter).held() + undecided.map(each => each.item)
+  claim fitter.bars() == (old fitter).bars() + undecided.map(each => each.bar)
+  claim fitter.open() == (old fitter).open().after(entries_of(undecided, form))
+  claim fitter.scribe.style == (old fitter).scribe.style
+  claim fitter.scribe.handed_over == (old fitter).scribe.handed_over
+
+  for at, each in undecided {
+    invariant fitter.held() == (old fitter).held() + undecided[..at].map(done => done.item)
+    invariant fitter.bars() == (old fitter).bars() + undecided[..at].map(done => done.bar)
+    invariant fitter.open() == (old fitter).open().after(entries_of(undecided, form)[..at])
+
     fitter.push(Entry { item: each.item, slur: form })
     if each.bar is some(bar) { fitter.end_measure(bar) }
   }
+}
+
+spec fn may_release(fitter: Fitter, undecided: [Undecided], form: Form) -> Bool {
+  fitter.open().allows_all(fitter.scribe.style.signs, entries_of(undecided, form))
+}
+
+spec fn entries_of(undecided: [Undecided], form: Form) -> [Entry] {
+  undecided.map(each => Entry { item: each.item, slur: form })
 }

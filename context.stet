@@ -25,31 +25,62 @@ pub fn Context.needs_accidental(self, style: Style, pitch: Pitch) -> Bool {
 
 pub fn Context.signs_for(self, style: Style, entry: Entry) -> List<Sign> {
   claim 1 <= result.size <= 6 + max_dots
-  claim are_in_order(result) and result[0].may_begin_line()
+  claim if entry.is_possible() { are_in_order(result) }
+  claim result[0].may_begin_line()
   claim result[result.size - 1] is :note(_, _) | :rest(_) | :dot | :slur | :closing_bracket | :tie
+  claim if style.holds_any_item() and entry.is_possible() {
+    style.has_room_for(style.signs.spelled(result).size)
+  }
 
   item = entry.item
   shape = shape_of(item.length.value)
   var signs = List<Sign>()
   if entry.has_opening_bracket() { signs.push(:opening_bracket) }
+  spec opening = style.signs.spelled(signs).size
   if item.pitch is some(pitch) {
     if @needs_accidental(style, pitch) { signs.push(:accidental(pitch.alteration)) }
     if style.intervals.needs_sign(@previous, pitch) { signs.push(:octave(pitch.octave)) }
     signs.push(:note(shape, pitch.letter))
+    prove style.signs.spelled(signs).size
+      <= opening
+        + style.signs.cells(:accidental(pitch.alteration)).size
+        + style.signs.cells(:octave(pitch.octave)).size
+        + style.signs.cells(:note(shape, pitch.letter)).size
   } else {
     signs.push(:rest(shape))
   }
 
+  spec undotted = signs
+  spec dots = max_dots * style.signs.dot.size
+  prove if style.holds_any_item() and entry.is_possible() {
+    style.has_room_for(
+      style.signs.spelled(signs).size
+        - opening
+        + dots
+        + if item.pitch is none { 0 } else { style.room_for_phrasing() }
+    )
+  }
+
   signs.grow_by(item.length.dots, :dot)
+  prove style.signs.spelled(signs).size <= style.signs.spelled(undotted).size + dots by {
+    unfold style.signs.spelled(signs) 5
+  }
+
+  spec dotted = style.signs.spelled(signs).size
   if entry.slur_sign() is some(sign) { signs.push(sign) }
   if item.marks.is_tied { signs.push(:tie) }
+  prove if entry.is_possible() {
+    opening + style.signs.spelled(signs).size - dotted
+      <= if item.pitch is none { 0 } else { style.room_for_phrasing() }
+  }
+
   signs
 }
 
 // Returns how many cells the item takes.
 pub fn Context.size_of(self, style: Style, entry: Entry) -> Int {
   claim result == style.signs.spelled(@signs_for(style, entry)).size
-  claim if style.holds_any_item() { style.has_room_for(result) }
+  claim if style.holds_any_item() and entry.is_possible() { style.has_room_for(result) }
 
   signs = @signs_for(style, entry)
   var size = 0

@@ -12,6 +12,8 @@ import ./style { BadStyle, Style }
 // A measure waits until its size is known.
 pub type Fitter { pub readonly scribe: Scribe, pub readonly waiting: List<Entry> = [] }
   claim is_open(@bars()) == not @waiting.is_empty()
+  claim @scribe.open().allows_all(@scribe.style.signs, @waiting)
+  claim every method except [push] { @open() == (old self).open() }
   claim every method { @scribe.style == old @scribe.style }
   claim every method except [take_lines] { @scribe.handed_over == old @scribe.handed_over }
 
@@ -22,7 +24,7 @@ pub type Fitter { pub readonly scribe: Scribe, pub readonly waiting: List<Entry>
 
 pub fn Fitter.new(take style: Style) -> Fitter fails BadStyle {
   claim succeeds == style.is_valid()
-  claim if succeeds { result.scribe.style == style }
+  claim if succeeds { result.scribe.style == style and result.open() == Open {} }
   claim if succeeds {
     result.held() == [] and result.scribe.handed_over == [] and result.bars() == []
   }
@@ -41,6 +43,8 @@ pub fn Fitter.open(self) -> Open {
 }
 
 pub fn Fitter.push(edit self, entry: Entry) {
+  proved require @open().allows(@scribe.style.signs, entry)
+  claim @open() == entry.leaves_open() and not @waiting.is_empty()
   claim @held() == (old self).held() + [entry.item]
   claim @bars() == (old self).bars() + [none]
 
@@ -54,6 +58,7 @@ pub fn Fitter.push(edit self, entry: Entry) {
     for at, earlier in @waiting[..count] {
       invariant @scribe.held() == (old @scribe).held() + items_of(@waiting[..at])
       invariant @scribe.bars() == (old @scribe).bars() + no_bars(@waiting[..at])
+      invariant @scribe.open() == (old @scribe).open().after(@waiting[..at])
 
       @scribe.write(earlier, none)
     }
@@ -63,7 +68,7 @@ pub fn Fitter.push(edit self, entry: Entry) {
 }
 
 pub fn Fitter.end_measure(edit self, bar: Bar) {
-  require not @waiting.is_empty()
+  proved require not @waiting.is_empty()
   claim @held() == (old self).held()
   claim @bars() == closed((old self).bars(), bar)
 
@@ -113,6 +118,8 @@ fn tail_size(style: Style) -> Size {
 // divided only if it doesn't fit there either.
 fn write_measure(edit scribe: Scribe, entries: [Entry], bar: Bar) {
   require not entries.is_empty()
+  proved require scribe.open().allows_all(scribe.style.signs, entries)
+  claim scribe.open() == (old scribe).open().after(entries)
   claim scribe.held() == (old scribe).held() + items_of(entries)
   claim scribe.bars() == (old scribe).bars() + closed(no_bars(entries), bar)
   claim if (old scribe).can_hold((old scribe).span(entries), bar) {
@@ -131,6 +138,7 @@ fn write_measure(edit scribe: Scribe, entries: [Entry], bar: Bar) {
   if scribe.try_whole(entries, bar) { return }
   for at, entry in entries {
     invariant scribe.bars() == (old scribe).bars() + closed(no_bars(entries), bar)[..at]
+    invariant scribe.open() == (old scribe).open().after(entries[..at])
 
     if entries.size - at <= tail_size(scribe.style) and scribe.try_whole(entries[at..], bar) {
       return

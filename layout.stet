@@ -29,7 +29,7 @@ pub spec fn shows_bars(tables: SignTables, lines: [Line], bars: [Bar?]) -> Bool 
 }
 
 // Outside its links, the line has just these bar lines, and a hyphen if it ends inside a measure.
-// So no accidental, octave sign or dot is left outside its note's link, or on another line.
+// So none of a note's signs is left outside its link, or on another line.
 pub spec fn line_shows_bars(tables: SignTables, line: Line, bars: [Bar?]) -> Bool {
   opaque
 
@@ -49,7 +49,8 @@ pub spec fn links_are_joined(tables: SignTables, line: Line, bars: [Bar?]) -> Bo
     }
 }
 
-// A measure's items are either side by side, or all share one repeat sign.
+// A measure's items are either side by side, or all share one repeat sign. Only the last of those
+// may cover a tie too.
 pub spec fn is_joined(
   tables: SignTables,
   cells: [Cell],
@@ -64,7 +65,9 @@ pub spec fn is_joined(
   } else if next.start == link.end {
     is_written_out(tables, cells, link) and is_written_out(tables, cells, next)
   } else {
-    is_abbreviated(tables, cells, link) and next.start == link.start and next.end == link.end
+    points_at(cells, link, tables.repeat)
+      and next.start == link.start
+      and is_abbreviated(tables, cells, next)
   }
 }
 
@@ -97,16 +100,16 @@ pub spec fn is_last_measure(bars: [Bar?], start: Int) -> Bool {
 pub spec fn is_written_out(tables: SignTables, cells: [Cell], link: Link) -> Bool {
   opaque
 
-  any accidental: Bool, octave: Bool {
-    points_at(cells, link, own_cells(tables, link.item, accidental, octave))
+  any accidental: Bool, octave: Bool, is_short: Bool {
+    points_at(cells, link, own_cells(tables, link.item, accidental, octave, is_short))
   }
 }
 
 pub spec fn has_octave_sign(tables: SignTables, cells: [Cell], link: Link) -> Bool {
   opaque
 
-  any accidental: Bool {
-    points_at(cells, link, own_cells(tables, link.item, accidental, true))
+  any accidental: Bool, is_short: Bool {
+    points_at(cells, link, own_cells(tables, link.item, accidental, true, is_short))
   }
 }
 
@@ -114,6 +117,7 @@ pub spec fn is_abbreviated(tables: SignTables, cells: [Cell], link: Link) -> Boo
   opaque
 
   points_at(cells, link, tables.repeat)
+    or points_at(cells, link, tables.repeat + tie_cells(tables, link.item))
 }
 
 pub spec fn points_at(cells: [Cell], link: Link, expected: [Cell]) -> Bool {
@@ -128,8 +132,15 @@ pub spec fn spans(cells: [Cell], start: Int, end: Int, expected: [Cell]) -> Bool
   0 <= start <= end <= cells.size and cells[start..end] == expected
 }
 
-// An item's cells, with or without each of the two signs that a note may have before it.
-pub spec fn own_cells(tables: SignTables, item: Item, accidental: Bool, octave: Bool) -> [Cell] {
+// An item's cells, with or without each of the two signs that a note may have before it, and
+// in or out of a short slur.
+pub spec fn own_cells(
+  tables: SignTables,
+  item: Item,
+  accidental: Bool,
+  octave: Bool,
+  is_short: Bool,
+) -> [Cell] {
   opaque
 
   row = Int(item.length.value) % 4
@@ -137,7 +148,29 @@ pub spec fn own_cells(tables: SignTables, item: Item, accidental: Bool, octave: 
   pitch = item.pitch else return tables.rests[row] + dots
   first: [Cell] = if accidental { tables.accidentals[Int(pitch.alteration)] } else { [] }
   second: [Cell] = if octave { tables.octaves[pitch.octave] } else { [] }
-  first + second + tables.notes[row][Int(pitch.letter)] + dots
+  opening_cells(tables, item, is_short)
+    + first
+    + second
+    + tables.notes[row][Int(pitch.letter)]
+    + dots
+    + slur_cells(tables, item, is_short)
+    + tie_cells(tables, item)
+}
+
+pub spec fn opening_cells(tables: SignTables, item: Item, is_short: Bool) -> [Cell] {
+  signs = tables.phrasing else return []
+  if item.marks.begins_slur and not is_short { signs.opening_bracket } else { [] }
+}
+
+pub spec fn slur_cells(tables: SignTables, item: Item, is_short: Bool) -> [Cell] {
+  signs = tables.phrasing else return []
+  if is_short == item.marks.ends_slur { return [] }
+  if is_short { signs.slur } else { signs.closing_bracket }
+}
+
+pub spec fn tie_cells(tables: SignTables, item: Item) -> [Cell] {
+  signs = tables.phrasing else return []
+  if item.marks.is_tied { signs.tie } else { [] }
 }
 
 pub spec fn dot_cells(tables: SignTables, count: Int) -> [Cell] {

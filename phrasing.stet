@@ -25,6 +25,39 @@ pub fn Entry.leaves_open(self) -> Open {
   }
 }
 
+// A rest has no marks and isn't in a short slur, and no slur is over just one note.
+pub spec fn Entry.is_possible(self) -> Bool {
+  marks = @item.marks
+  if @item.pitch is none {
+    marks == Marks {} and @slur != :short
+  } else {
+    not (marks.begins_slur and marks.ends_slur)
+  }
+}
+
+// The entry may come next, and the tables have its signs.
+pub spec fn Open.allows(self, tables: SignTables, entry: Entry) -> Bool {
+  marks = entry.item.marks
+  entry.is_possible()
+    and (tables.phrasing is not none or (marks == Marks {} and entry.slur is none))
+    and (@tie is none or entry.item.pitch == @tie)
+    and if @slur is none {
+      marks.begins_slur == (entry.slur is not none) and not marks.ends_slur
+    } else {
+      entry.slur == @slur and not marks.begins_slur
+    }
+}
+
+pub spec fn Open.after(self, entries: [Entry]) -> Open {
+  if entries.last() is some(last) { last.leaves_open() } else { self }
+}
+
+pub spec fn Open.allows_all(self, tables: SignTables, entries: [Entry]) -> Bool {
+  every at, entry in entries {
+    (if at == 0 { self } else { entries[at - 1].leaves_open() }).allows(tables, entry)
+  }
+}
+
 pub fn Entry.has_opening_bracket(self) -> Bool { @slur == :long and @item.marks.begins_slur }
 
 // The slur sign or the closing bracket that follows the note, if either does.
@@ -66,4 +99,23 @@ pub fn Open.refusal(self, tables: SignTables, item: Item) -> BadPhrasing? {
   if item.marks.begins_slur and @slur is not none { return :slur_already_open }
   if item.marks.ends_slur and @slur is none { return :no_slur_open }
   none
+}
+
+// What README.md says may be pushed after the items so far. It owes nothing to Open.
+pub spec fn may_follow(tables: SignTables, earlier: [Item], item: Item) -> Bool {
+  Marks { is_tied, begins_slur, ends_slur } = item.marks
+  (tables.phrasing is not none or not (is_tied or begins_slur or ends_slur))
+    and (tied_pitch(earlier) is none or item.pitch == tied_pitch(earlier))
+    and if ends_in_slur(earlier) { not begins_slur } else { not ends_slur }
+    and not (begins_slur and ends_slur)
+}
+
+pub spec fn tied_pitch(items: [Item]) -> Pitch? {
+  last = try items.last()
+  if last.marks.is_tied { last.pitch } else { none }
+}
+
+pub spec fn ends_in_slur(items: [Item]) -> Bool {
+  last = items.last() else return false
+  last.marks.begins_slur or (not last.marks.ends_slur and ends_in_slur(items[..items.size - 1]))
 }

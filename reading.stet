@@ -6,7 +6,7 @@
 
 import ./accidentals { InForce }
 import ./line { Line }
-import ./music { Alteration, Item, Key, Letter, Octave, Pitch }
+import ./music { Alteration, Item, Key, Letter, Marks, Octave, Pitch }
 import ./octaves { IntervalRules }
 import ./signs { Shape, Sign, are_in_order, shape_of }
 import ./splitting { split }
@@ -23,7 +23,11 @@ pub spec fn proofread(style: Style, lines: [Line]) -> Reader? {
   start = try proofread(style, lines[..lines.size - 1])
   reader = try start.read(style, signs)
   if reader.heard != line.links.map(link => sound_of(link.item)) { return none }
-  if signs.last() == :hyphen { reader.in_runover() } else { Reader {} }
+  if signs.last() == :hyphen {
+    reader.in_runover()
+  } else {
+    Reader { is_slurred: reader.is_slurred }
+  }
 }
 
 pub spec fn is_whole_line(signs: [Sign]) -> Bool {
@@ -34,19 +38,29 @@ pub spec fn is_whole_line(signs: [Sign]) -> Bool {
 }
 
 // All that the cells say of a note or a rest.
-pub spec data Sound { pitch: Pitch?, shape: Shape, dots: Int }
+pub spec data Sound { pitch: Pitch?, shape: Shape, dots: Int, marks: Marks = Marks {} }
 
 pub spec fn sound_of(item: Item) -> Sound {
-  Sound { pitch: item.pitch, shape: shape_of(item.length.value), dots: item.length.dots }
+  Sound {
+    pitch: item.pitch,
+    shape: shape_of(item.length.value),
+    dots: item.length.dots,
+    marks: item.marks,
+  }
 }
 
-// Only `in_force` outlasts a line. So the reader gives up if a line's first note has no octave
-// sign, and misreads a note whose own signs are on another line.
+// Only `in_force` and `is_slurred` outlast a line. So the reader gives up if a line's first note
+// has no octave sign, and misreads a note whose own signs are on another line.
 pub spec data Reader {
   heard: List<Sound> = [],
   previous: Pitch? = none,
   in_force: [InForce; 63] = [:as_in_key; 63],
+  // The latest note has a tie, with no double bar since.
+  is_tied: Bool = false,
+  // The latest note has a slur sign.
+  is_slurred: Bool = false,
   // The signs that are waiting for their note.
+  has_opening_bracket: Bool = false,
   accidental: Alteration? = none,
   octave: Octave? = none,
   // Where this measure and the one before begin in `heard`, if they can be repeated.
@@ -64,7 +78,10 @@ pub spec fn Reader.read_sign(self, style: Style, sign: Sign) -> Reader? {
     :accidental(alteration) => Reader { ..self, accidental: alteration }
     :octave(octave) => Reader { ..self, octave }
     :note(shape, letter) => @read_note(style, shape, letter)
-    :rest(shape) => Reader { ..self, heard: @heard + [Sound { pitch: none, shape, dots: 0 }] }
+    :rest(shape) => {
+      if @is_tied or @is_slurred { return none }
+      Reader { ..self, heard: @heard + [Sound { pitch: none, shape, dots: 0 }] }
+    }
     :dot => {
       last = try @heard.last()
       Reader { ..self, heard: @heard[..@heard.size - 1] + [Sound { ..last, dots: last.dots + 1 }] }
@@ -72,21 +89,51 @@ pub spec fn Reader.read_sign(self, style: Style, sign: Sign) -> Reader? {
     :space => Reader {
       heard: @heard,
       previous: @previous,
+      is_tied: @is_tied,
+      is_slurred: @is_slurred,
       measure_start: @heard.size,
       repeat_start: @measure_start,
     }
-    :sectional_bar | :final_bar => Reader { ..self, previous: none, measure_start: none }
+    :sectional_bar | :final_bar => Reader {
+      ..self,
+      previous: none,
+      is_tied: false,
+      measure_start: none,
+    }
     :repeat => {
       start = try @repeat_start
-      if 0 <= start <= @heard.size {
-        Reader { ..self, heard: @heard + @heard[start..] }
-      } else {
-        none
-      }
+      if @is_slurred or not (0 <= start < @heard.size) { return none }
+
+      // The sign doesn't stand for a tie out of the measure.
+      marks = Marks { ..@heard[@heard.size - 1].marks, is_tied: false }
+      Reader { ..self, heard: with_marks(@heard + @heard[start..], marks), is_tied: false }
     }
     :hyphen => self
-    :tie | :slur | :opening_bracket | :closing_bracket => none
+    :opening_bracket => Reader { ..self, has_opening_bracket: true }
+    :closing_bracket => {
+      marks = (try @heard.last()).marks
+      if marks.ends_slur { return none }
+      Reader { ..self, heard: with_marks(@heard, Marks { ..marks, ends_slur: true }) }
+    }
+    :slur => {
+      marks = (try @heard.last()).marks
+      if marks.begins_slur { return none }
+
+      // The slur that reached this note goes on. If none did, one begins here.
+      slurred = Marks { ..marks, begins_slur: not marks.ends_slur, ends_slur: false }
+      Reader { ..self, heard: with_marks(@heard, slurred), is_slurred: true }
+    }
+    :tie => {
+      marks = (try @heard.last()).marks
+      Reader { ..self, heard: with_marks(@heard, Marks { ..marks, is_tied: true }), is_tied: true }
+    }
   }
+}
+
+// Replaces the marks of the last sound.
+pub spec fn with_marks(heard: [Sound], marks: Marks) -> [Sound] {
+  last = heard.last() else return heard
+  heard[..heard.size - 1] + [Sound { ..last, marks }]
 }
 
 pub spec fn Reader.read_note(self, style: Style, shape: Shape, letter: Letter) -> Reader? {
@@ -94,19 +141,34 @@ pub spec fn Reader.read_note(self, style: Style, shape: Shape, letter: Letter) -
   if @has_needless_sign(style, letter) { return none }
   is_usual = pitch.alteration == signature(style.key, letter)
   var in_force = @in_force
-  in_force[height(letter, pitch.octave)] = if is_usual {
-    :as_in_key
-  } else {
-    :altered(pitch.alteration)
+  at = height(letter, pitch.octave)
+  if not @is_tied {
+    in_force[at] = if is_usual { :as_in_key } else { :altered(pitch.alteration) }
+  } else if not is_usual and in_force[at] is :as_in_key {
+    // Readers differ on whether an accidental that's tied into a measure lasts through it.
+    in_force[at] = :in_doubt
   }
 
-  heard = @heard + [Sound { pitch, shape, dots: 0 }]
-  Reader { ..self, heard, previous: pitch, in_force, accidental: none, octave: none }
+  // A slur sign reaches this note, and ends its slur here unless another follows.
+  marks = Marks { begins_slur: @has_opening_bracket, ends_slur: @is_slurred }
+  Reader {
+    heard: @heard + [Sound { pitch, shape, dots: 0, marks }],
+    previous: pitch,
+    in_force,
+    measure_start: @measure_start,
+    repeat_start: @repeat_start,
+  }
 }
 
 // The pitch that this letter would have if it came next.
 pub spec fn Reader.pitch_of(self, style: Style, letter: Letter) -> Pitch? {
   octave = @octave else try implied_octave(style.intervals, try @previous, letter)
+  if @is_tied {
+    held = try @previous
+    pitch = Pitch { letter, alteration: @accidental else held.alteration, octave }
+    return if pitch == held { pitch } else { none }
+  }
+
   alteration = @accidental else match @in_force[height(letter, octave)] {
     :as_in_key => signature(style.key, letter)
     :altered(earlier) => earlier
@@ -129,14 +191,14 @@ pub spec fn Reader.in_runover(self) -> Reader {
     result.in_force[at] == if each is :as_in_key { each } else { :in_doubt }
   }
 
-  claim result == Reader { in_force: result.in_force, measure_start: none }
+  claim result == Reader { in_force: result.in_force, is_slurred: @is_slurred, measure_start: none }
 
   var in_force = @in_force
   for at in 0..in_force.size {
     if in_force[at] is not :as_in_key { in_force[at] = :in_doubt }
   }
 
-  Reader { in_force, measure_start: none }
+  Reader { in_force, is_slurred: @is_slurred, measure_start: none }
 }
 
 // The one octave in which the rules would leave this letter unmarked.

@@ -26,13 +26,14 @@ pub proof fn unmarked_first_note_is_refused(
   }
 }
 
-// The line ends before a note that has an accidental or an octave sign, or begins with a dot.
+// The line ends before a note that has an opening bracket, an accidental or an octave sign, or
+// begins with a sign that follows a note.
 pub proof fn parted_note_is_refused(style: Style, earlier: [Line], line: Line, signs: [Sign]) {
   require split(style.signs, line.cells) is some(found) and found == signs
-  require signs.first() == :dot
-    or signs.last() is some(:accidental(_) | :octave(_))
+  require signs.first() is some(:dot | :slur | :closing_bracket | :tie)
+    or signs.last() is some(:opening_bracket | :accidental(_) | :octave(_))
     or any at in 1..signs.size {
-      signs[at - 1] is :accidental(_) | :octave(_) and signs[at] is :hyphen
+      signs[at - 1] is :opening_bracket | :accidental(_) | :octave(_) and signs[at] is :hyphen
     }
 
   claim not reads_back(style, earlier + [line])

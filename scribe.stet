@@ -1,5 +1,5 @@
-// Puts notes on lines, one at a time. Whatever order it's called in, its lines fit and can be read,
-// so the choice of where to break them can be made elsewhere.
+// Puts notes on lines, one at a time. So long as their ties and slurs follow on, its lines fit and
+// can be read, so the choice of where to break them can be made elsewhere.
 
 must not panic
 
@@ -10,15 +10,15 @@ import ./context { Context }
 import ./layout {
   bar_cells, closed, dot_cells, ends_in, first_note_is_marked, has_octave_sign, is_abbreviated,
   is_joined, is_last_measure, is_open, is_written_out, line_shows_bars, links_are_joined,
-  links_are_right, no_bars, own_cells, points_at, shows_bars,
+  links_are_right, no_bars, opening_cells, own_cells, points_at, shows_bars, slur_cells, tie_cells,
 }
 import ./line { Line, Link, linked_items }
 import ./music { Bar, Item, Marks }
 import ./phrasing { Entry, Open, items_of }
 import ./reading {
-  Reader, Sound, octave_sign_is_left_out_when_implied, proofread, reads_back, sound_of,
+  Reader, Sound, octave_sign_is_left_out_when_implied, proofread, reads_back, sound_of, with_marks,
 }
-import ./signs { Cell, Sign, SignTables, are_in_order, shape_of }
+import ./signs { Cell, Sign, SignTables, are_in_order, shape_of, spelled_in_two }
 import ./splitting { split_undoes_spelling }
 import ./style { BadStyle, Style }
 
@@ -67,7 +67,10 @@ pub type Scribe {
 pub fn Scribe.new(take style: Style) -> Scribe fails BadStyle {
   claim succeeds == style.is_valid()
   claim if succeeds {
-    result.held() == [] and result.handed_over == [] and result.bars() == []
+    result.held() == []
+      and result.handed_over == []
+      and result.bars() == []
+      and result.open() == Open {}
   }
 
   style.check()
@@ -134,6 +137,8 @@ pub fn Scribe.is_in_measure(self) -> Bool {
 // Writes an item, on a new line if it doesn't fit on this one. `bar` is given with the last item of
 // a measure, since the two can't be parted.
 pub fn Scribe.write(edit self, entry: Entry, bar: Bar?) {
+  proved require @open().allows(@style.signs, entry)
+  claim @open() == entry.leaves_open()
   claim @held() == (old self).held() + [entry.item]
   claim @bars() == (old self).bars() + [bar]
 
@@ -145,6 +150,8 @@ pub fn Scribe.write(edit self, entry: Entry, bar: Bar?) {
 // Writes the items and their bar line if they all fit on this line, and otherwise returns false.
 pub fn Scribe.try_whole(edit self, entries: [Entry], bar: Bar) -> Bool {
   require not entries.is_empty()
+  proved require @open().allows_all(@style.signs, entries)
+  claim if result { @open() == (old self).open().after(entries) }
   claim if result {
     @held() == (old self).held() + items_of(entries)
   } else {
@@ -161,6 +168,7 @@ pub fn Scribe.try_whole(edit self, entries: [Entry], bar: Bar) -> Bool {
     invariant @draft.context.span(@style, entries[at..]) + bar_size(@style.signs, bar)
       <= @draft.room(@style)
     invariant at == 0 or (@draft.is_in_measure and @draft.ends_with_item())
+    invariant @draft.context.open == (old self).open().after(entries[..at])
     invariant @draft.bars == (old @draft).bars + no_bars(entries[..at])
 
     @draft.write(@style, entry)
@@ -172,6 +180,8 @@ pub fn Scribe.try_whole(edit self, entries: [Entry], bar: Bar) -> Bool {
 
 // Writes a measure as the repeat sign if that's allowed and fits, and otherwise returns false.
 pub fn Scribe.try_repeat(edit self, entries: [Entry], bar: Bar) -> Bool {
+  proved require @open().allows_all(@style.signs, entries)
+  claim if result { @open() == (old self).open().after(entries) }
   claim if result {
     @held() == (old self).held() + items_of(entries)
   } else {
@@ -205,7 +215,7 @@ pub fn Scribe.try_repeat(edit self, entries: [Entry], bar: Bar) -> Bool {
 pub fn Scribe.end_line(edit self) {
   claim @held() == (old self).held() and @draft.items() == []
   claim @draft.room(@style) == @style.width
-  claim @bars() == (old self).bars() and @draft.bars == []
+  claim @bars() == (old self).bars() and @draft.bars == [] and @open() == (old self).open()
 
   if @draft.links.is_empty() { return }
   @finished.push(@draft.end_line(@style))
@@ -216,7 +226,7 @@ pub fn Scribe.take_lines(edit self) -> List<Line> {
   claim every line in result { line.cells.size <= @style.width }
   claim linked_items(result) + @held() == (old self).held()
   claim @handed_over == old @handed_over + result and @finished == []
-  claim @bars() == (old self).bars()
+  claim @bars() == (old self).bars() and @open() == (old self).open()
 
   @handed_over = proof_only(@handed_over + @finished)
   replace(edit @finished, [])
@@ -237,14 +247,6 @@ fn Draft.room(self, style: Style) -> Int {
 fn Draft.needs_space(self) -> Bool { not @is_in_measure and not @cells.is_empty() }
 
 fn Draft.is_repeated_by(self, entries: [Entry]) -> Bool {
-  claim if result {
-    not @is_in_measure
-      and @measure_start is some(start)
-      and start <= @links.size
-      and @links[start..].map(link => sound_of(link.item))
-        == entries.map(entry => sound_of(entry.item))
-  }
-
   claim result
     == (not @is_in_measure
       and @measure_start is some(start)
@@ -284,6 +286,7 @@ fn Draft.begin_measure(edit self, style: Style) {
 fn Draft.write(edit self, style: Style, entry: Entry) {
   proved require style.is_valid(), @is_sound(style), @is_linked(style.signs)
   proved require @is_barred(style.signs), @may_go_on(style.signs)
+  proved require @context.open.allows(style.signs, entry)
   claim @is_barred(style.signs) and @may_go_on(style.signs) and @bars == old @bars + [none]
   claim if (old self).knows_measure() { @knows_measure() }
   claim @is_linked(style.signs)
@@ -318,6 +321,9 @@ fn Draft.write_repeat(edit self, style: Style, entries: [Entry]) {
     @is_repeated_by(entries),
     not entries.is_empty()
   proved require @is_linked(style.signs), @is_barred(style.signs)
+  proved require @context.open.allows_all(style.signs, entries)
+  proved require @context.open.slur is none, @context.open.after(entries).slur is none
+  claim @context.open == (old @context).open.after(entries)
   claim @is_barred(style.signs) and @bars == old @bars + no_bars(entries)
   claim if (old self).knows_measure() { @knows_measure() }
   claim is_abbreviated(style.signs, @cells, @links[@links.size - 1])
@@ -327,9 +333,13 @@ fn Draft.write_repeat(edit self, style: Style, entries: [Entry]) {
   claim @room(style) == (old self).room(style) - repeat_size(style.signs, entries[entries.size - 1])
 
   @begin_measure(style)
+  spec before = self
   start = @cells.size
   @put(style.signs, :repeat)
-  for entry in entries {
+  for at, entry in entries {
+    invariant @links
+      == before.links + entries[..at].map(done => Link { item: done.item, start, end: @cells.size })
+
     @links.push(Link { item: entry.item, start, end: @cells.size })
   }
 
@@ -341,6 +351,15 @@ fn Draft.write_repeat(edit self, style: Style, entries: [Entry]) {
 
   @context.open = last.leaves_open()
   @bars = proof_only(@bars + no_bars(entries))
+  proof repeat_is_followed(style, before, self, entries)
+  prove @links[..before.links.size] == before.links
+  prove every at in before.links.size..@links.size {
+    @links[at].item.pitch == before.links[at - entries.size].item.pitch
+  }
+
+  prove @links.first_where(link => link.item.pitch is not none)
+    == before.links.first_where(link => link.item.pitch is not none)
+  proof joins_outlast(style.signs, (old self).line(), @cells, old @bars)
   proof links_outlast(style.signs, old @cells, @cells, old @links)
 }
 
@@ -349,7 +368,7 @@ fn Draft.end_measure(edit self, style: Style, bar: Bar) {
   proved require @is_linked(style.signs), @is_barred(style.signs)
   claim @is_barred(style.signs) and @bars == closed(old @bars, bar)
   claim if (old self).knows_measure() { @knows_measure() }
-  claim (old @cells).is_prefix_of(@cells)
+  claim (old @cells).is_prefix_of(@cells) and @context.open == (old @context).open
   claim @is_linked(style.signs)
   claim @is_sound(style) and not @is_in_measure
   claim @cells.size == (old @cells).size + bar_size(style.signs, bar)
@@ -379,6 +398,7 @@ fn Draft.end_line(edit self, style: Style) -> Line {
   claim links_are_right(style.signs, result)
   claim first_note_is_marked(style.signs, result)
   claim @is_sound(style) and @earlier == old @earlier + [result]
+  claim @context.open == (old @context).open
 
   if @is_in_measure { @put(style.signs, :hyphen) }
   proof links_outlast(style.signs, old @cells, @cells, @links)

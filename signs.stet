@@ -83,6 +83,10 @@ pub fn SignTables.has(self, sign: Sign) -> Bool {
   @phrasing is not none or sign is not :tie | :slur | :opening_bracket | :closing_bracket
 }
 
+pub spec fn SignTables.has_all(self, signs: [Sign]) -> Bool {
+  every sign in signs { @has(sign) }
+}
+
 // A sign that the tables leave out has no cells.
 pub fn SignTables.cells(self, sign: Sign) -> [Cell] {
   match sign {
@@ -107,6 +111,10 @@ pub fn SignTables.cells(self, sign: Sign) -> [Cell] {
 pub spec fn SignTables.spelled(self, signs: [Sign]) -> [Cell] {
   last = signs.last() else return []
   @spelled(signs[..signs.size - 1]) + @cells(last)
+}
+
+pub proof fn spelled_in_two(tables: SignTables, first: [Sign], second: [Sign]) {
+  claim tables.spelled(first + second) == tables.spelled(first) + tables.spelled(second)
 }
 
 pub proof fn all_signs_are_listed() {

@@ -32,7 +32,7 @@ spec fn comes_first(tables: SignTables, cells: [Cell], sign: Sign) -> Bool {
 
 // With tables that pass the check, splitting a line gives the signs that it was spelled from.
 pub proof fn split_undoes_spelling(tables: SignTables, signs: [Sign]) {
-  require tables.are_distinct(), are_in_order(signs)
+  require tables.are_distinct(), are_in_order(signs), tables.has_all(signs)
   require if signs.last() is some(last) { last.may_end_line() }
   claim split(tables, tables.spelled(signs)) is some(found) and found == signs
   decreases signs.size
@@ -47,7 +47,7 @@ pub proof fn split_undoes_spelling(tables: SignTables, signs: [Sign]) {
 }
 
 proof fn first_comes_first(tables: SignTables, signs: [Sign]) {
-  require tables.are_distinct(), not signs.is_empty()
+  require tables.are_distinct(), not signs.is_empty(), tables.has_all(signs)
   require if signs.size == 1 { signs[0].may_end_line() } else { signs[0].may_precede(signs[1]) }
   claim comes_first(tables, tables.spelled(signs), signs[0])
 

@@ -2,26 +2,40 @@
 // never built.
 
 import ./line { Line }
-import ./reading { Reader, proofread, reads_back, sound_of }
+import ./reading { Reader, Sound, proofread, reads_back, sound_of }
 import ./signs { Sign }
 import ./splitting { split }
 import ./style { Style }
 
-// Someone who has seen no other line gets the items of this one's links.
+// Someone who has seen no other line gets the items of this one's links, apart from slurs. They
+// aren't restated, so one may have begun on an earlier line.
 pub spec fn reads_alone(style: Style, line: Line) -> Bool {
   split(style.signs, line.cells) is some(signs)
     and newcomer(style, signs) is some(reader)
-    and reader.heard == line.links.map(link => sound_of(link.item))
+    and are_alike(reader.heard, line.links.map(link => sound_of(link.item)))
+}
+
+// They're the same in all but their slurs.
+spec fn are_alike(sounds: [Sound], others: [Sound]) -> Bool {
+  sounds.size == others.size and every at, sound in sounds {
+    other = others[at]
+    sound.pitch == other.pitch
+      and sound.shape == other.shape
+      and sound.dots == other.dots
+      and sound.marks.is_tied == other.marks.is_tied
+  }
 }
 
 // Reads a line as if it began the melody. An accidental may be there only for those who have read
-// the line before, so this reader passes over one that tells it nothing.
+// the line before, so this reader passes over one that tells it nothing. It ignores slurs.
 spec fn newcomer(style: Style, signs: [Sign]) -> Reader? {
   last = signs.last() else return Reader {}
   follow(style, try newcomer(style, signs[..signs.size - 1]), last)
 }
 
 spec fn follow(style: Style, reader: Reader, sign: Sign) -> Reader? {
+  if sign is :slur | :closing_bracket { return reader }
+
   unsigned = Reader { ..reader, accidental: none }
   if sign is :note(_, letter)
       and unsigned.pitch_of(style, letter) == reader.pitch_of(style, letter) {
@@ -41,7 +55,8 @@ pub proof fn any_line_reads_alone(style: Style, lines: [Line]) {
     earlier = lines[..lines.size - 1]
     any_line_reads_alone(style, earlier)
     if split(style.signs, line.cells) is some(signs) and proofread(style, earlier) is some(start) {
-      // All that the reader from the top brings to a line is doubt about some accidentals.
+      // All that the reader from the top brings to a line is doubt about some accidentals, and
+      // perhaps a slur.
       prove keeps_up(Reader {}, start)
       newcomer_keeps_up(style, start, signs)
     }
@@ -50,7 +65,9 @@ pub proof fn any_line_reads_alone(style: Style, lines: [Line]) {
 
 // The newcomer knows all that the reader from the top is sure of.
 spec fn keeps_up(new: Reader, top: Reader) -> Bool {
-  new.heard == top.heard
+  are_alike(new.heard, top.heard)
+    and new.is_tied == top.is_tied
+    and not new.is_slurred
     and new.previous == top.previous
     and new.accidental == top.accidental
     and new.octave == top.octave

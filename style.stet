@@ -40,11 +40,18 @@ pub spec fn Style.has_room_for(self, size: Int) -> Bool {
   size + max(@signs.hyphen.size, max(@signs.sectional_bar.size, @signs.final_bar.size)) <= @width
 }
 
+// The size of a tie, and the widest of the slur sign and the brackets.
+pub spec fn Style.room_for_phrasing(self) -> Int {
+  opaque
+
+  signs = @signs.phrasing else return 0
+  signs.tie.size + max(signs.slur.size, max(signs.opening_bracket.size, signs.closing_bracket.size))
+}
+
 // A line has room for any note or rest, with every sign that it could need.
 pub spec fn Style.holds_any_item(self) -> Bool {
   dots = max_dots * @signs.dot.size
-  brackets = max(@signs.cells(:opening_bracket).size, @signs.cells(:closing_bracket).size)
-  phrasing = max(@signs.cells(:slur).size, brackets) + @signs.cells(:tie).size
+  phrasing = @room_for_phrasing()
   every shape: Shape {
     @has_room_for(@signs.cells(:rest(shape)).size + dots)
       and every alteration: Alteration, octave: Octave, letter: Letter {
@@ -88,6 +95,26 @@ fn Style.least_width(self) -> Int {
   rest = widest(tables, :rest(:whole_or_16th), sign => sign is :rest(_))
   ending = widest(tables, :hyphen, sign => sign is :hyphen | :sectional_bar | :final_bar)
   slur = widest(tables, :slur, sign => sign is :slur | :opening_bracket | :closing_bracket)
+  prove tables.cells(slur).size >= tables.cells(:slur).size
+  prove tables.cells(slur).size >= tables.cells(:opening_bracket).size
+  prove tables.cells(slur).size >= tables.cells(:closing_bracket).size
+  prove tables.cells(slur).size + tables.cells(:tie).size == @room_for_phrasing()
+  prove every each: Alteration {
+    tables.cells(:accidental(each)).size <= tables.cells(accidental).size
+  }
+
+  prove every each: Octave {
+    tables.cells(:octave(each)).size <= tables.cells(octave).size
+  }
+
+  prove every shape: Shape, letter: Letter {
+    tables.cells(:note(shape, letter)).size <= tables.cells(note).size
+  }
+
+  prove every shape: Shape { tables.cells(:rest(shape)).size <= tables.cells(rest).size }
+  prove tables.cells(ending).size >= tables.cells(:hyphen).size
+  prove tables.cells(ending).size >= tables.cells(:sectional_bar).size
+  prove tables.cells(ending).size >= tables.cells(:final_bar).size
   signed_note = tables.cells(accidental).size
     + tables.cells(octave).size
     + tables.cells(note).size

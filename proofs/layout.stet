@@ -81,23 +81,30 @@ proof fn item_is_written_out(
   link: Link,
 ) {
   require points_at(cells, link, style.signs.spelled(context.signs_for(style, entry)))
-  require link.item == entry.item
+  require link.item == entry.item, context.open.allows(style.signs, entry)
   claim is_written_out(style.signs, cells, link)
   claim if context.previous is none { has_octave_sign(style.signs, cells, link) }
 
   item = link.item
   signs = context.signs_for(style, entry)
-  count = signs.size - item.length.dots
-  accidental = item.pitch is some(pitch) and context.accidentals.needs_sign(style.key, pitch)
+  end = signs.size - trailing_signs(entry).size
+  count = end - item.length.dots
+  is_short = entry.slur == :short
+  accidental = item.pitch is some(pitch) and context.needs_accidental(style, pitch)
   octave = if item.pitch is some(pitch) {
     style.intervals.needs_sign(context.previous, pitch)
   } else {
     true
   }
 
-  dots_are_spelled(style.signs, signs, count)
-  prove style.signs.spelled(signs) == own_cells(style.signs, item, accidental, octave) by {
-    unfold style.signs.spelled(signs[..count]) 4
+  dots_are_spelled(style.signs, signs[..end], count)
+  prove signs[end..] == trailing_signs(entry)
+  spelled_in_two(style.signs, signs[..end], signs[end..])
+  prove style.signs.spelled(signs[end..])
+    == slur_cells(style.signs, item, is_short) + tie_cells(style.signs, item)
+  prove style.signs.spelled(signs)
+      == own_cells(style.signs, item, accidental, octave, is_short) by {
+    unfold style.signs.spelled(signs[..count]) 5
   }
 }
 

@@ -17,29 +17,48 @@ spec fn Draft.is_followed(self, style: Style) -> Bool {
     and @signs.is_empty() == @cells.is_empty()
     and reader.heard == @links.map(link => sound_of(link.item))
     and reader.previous == @context.previous
+    and reader.is_tied == @context.is_tied_over()
+    and reader.is_slurred == (@context.open.slur == :short)
+    and (not reader.is_tied or @context.previous == @context.open.tie)
+    and (@signs.last() != :tie or reader.is_tied)
+    and (@signs.last() != :slur or reader.is_slurred)
+    and style.signs.has_all(@signs)
+    and @remembers_last_note()
+    and not reader.has_opening_bracket
     and reader.accidental is none
     and reader.octave is none
     and if @is_in_measure {
       reader.in_force == @context.accidentals.in_force and reader.measure_start == @measure_start
     } else if @signs.is_empty() {
-      @context.accidentals == Accidentals {} and reader == Reader {} and @measure_start is none
+      @context.accidentals == Accidentals {}
+        and reader == Reader { is_slurred: reader.is_slurred }
+        and @measure_start is none
     } else {
       @context.accidentals == Accidentals {} and reader.measure_start == @measure_start
     }
+}
+
+// If a measure that can be repeated ends on a note, a tie after the repeat sign leads on from it.
+spec fn Draft.remembers_last_note(self) -> Bool {
+  start = @measure_start else return true
+  last = @links.last() else return true
+  start >= @links.size or last.item.pitch is none or @context.previous == last.item.pitch
 }
 
 // It's also at a place where the line may end.
 spec fn Draft.is_sound(self, style: Style) -> Bool {
   @is_followed(style) and match @signs.last() {
     none => @links.is_empty()
-    some(:note(_, _) | :rest(_) | :dot) => not @links.is_empty()
+    some(:note(_, _) | :rest(_) | :dot | :slur | :closing_bracket | :tie) => not @links.is_empty()
     some(:repeat | :sectional_bar | :final_bar) => not @links.is_empty() and not @is_in_measure
     else => false
   }
 }
 
 spec fn Draft.ends_with_item(self) -> Bool {
-  not @links.is_empty() and @signs.last() is some(:note(_, _) | :rest(_) | :dot | :repeat)
+  not @links.is_empty()
+    and @signs.last()
+      is some(:note(_, _) | :rest(_) | :dot | :slur | :closing_bracket | :tie | :repeat)
 }
 
 // Writing an item's signs and adding its link keeps a draft sound.
@@ -47,7 +66,9 @@ proof fn item_is_followed(style: Style, before: Draft, after: Draft, entry: Entr
   spec signs = before.context.signs_for(style, entry)
 
   require style.is_valid(), before.is_followed(style), before.is_in_measure
-  require before.signs.last() is none | some(:space | :note(_, _) | :rest(_) | :dot)
+  require before.context.open.allows(style.signs, entry)
+  require before.signs.last() is none
+    | some(:space | :note(_, _) | :rest(_) | :dot | :slur | :closing_bracket | :tie)
   require after.signs == before.signs + signs, after.cells == style.signs.spelled(after.signs)
   require after.links.map(link => sound_of(link.item))
     == before.links.map(link => sound_of(link.item)) + [sound_of(entry.item)]
@@ -62,11 +83,54 @@ proof fn item_is_followed(style: Style, before: Draft, after: Draft, entry: Entr
   }
 }
 
+// So does writing a repeat sign, with any tie, for the same music as the measure before.
+proof fn repeat_is_followed(style: Style, before: Draft, after: Draft, entries: [Entry]) {
+  spec start = before.links.size - entries.size
+  spec last = entries[entries.size - 1]
+  spec signs = [Sign.repeat] + trailing_tie(last)
+
+  require before.is_followed(style), before.is_in_measure, before.signs.last() == :space
+  require not entries.is_empty(), entries.size <= before.links.size
+  require before.reader(style) is some(reader) and reader.repeat_start == start
+  require is_same_music(before.links[start..], entries)
+  require before.context.open.slur is none, last.leaves_open().slur is none
+  require last.item.pitch is none or before.context.previous == last.item.pitch
+  require last.is_possible(), style.signs.phrasing is not none or not last.item.marks.is_tied
+  require after.signs == before.signs + signs, after.cells == style.signs.spelled(after.signs)
+  require after.items() == before.items() + items_of(entries), after.cells.size > 0
+  require after.context == Context { ..before.context, open: last.leaves_open() },
+    after.is_in_measure
+  require after.earlier == before.earlier, after.measure_start == before.measure_start
+
+  claim after.is_followed(style)
+
+  if proofread(style, before.earlier) is some(first) and before.reader(style) is some(reader) {
+    heard = with_marks(reader.heard + reader.heard[start..], last.item.marks)
+    prove reader.read(style, signs) == Reader { ..reader, heard, is_tied: last.item.marks.is_tied }
+    prove after.links.size == after.items().size
+    prove every at, link in after.links { heard[at] == sound_of(link.item) } by {
+      prove link.item == after.items()[at]
+      if at < before.links.size {
+        prove link.item == before.links[at].item
+      } else {
+        prove link.item == entries[at - before.links.size].item
+        prove before.links[start..][at - before.links.size] == before.links[at - entries.size]
+      }
+    }
+
+    read_in_two(style, first, before.signs, signs)
+  }
+}
+
 // A reader who remembers what the context says gets the item from the signs that it chose.
 proof fn item_reads_back(style: Style, context: Context, entry: Entry, reader: Reader) {
   require style.intervals.find_ambiguity() is none
   require reader.previous == context.previous, reader.in_force == context.accidentals.in_force
-  require reader.accidental is none, reader.octave is none
+  require reader.accidental is none, reader.octave is none, not reader.has_opening_bracket
+  require context.open.allows(style.signs, entry)
+  require reader.is_tied == context.is_tied_over(),
+    reader.is_slurred == (context.open.slur == :short)
+  require not reader.is_tied or context.previous == context.open.tie
 
   spec after = context.after(style, entry)
   claim reader.read(style, context.signs_for(style, entry)) == Reader {
@@ -74,13 +138,19 @@ proof fn item_reads_back(style: Style, context: Context, entry: Entry, reader: R
     heard: reader.heard + [sound_of(entry.item)],
     previous: after.previous,
     in_force: after.accidentals.in_force,
+    is_tied: entry.item.marks.is_tied,
+    is_slurred: after.open.slur == :short,
   }
 
   signs = context.signs_for(style, entry)
-  count = signs.size - entry.item.length.dots
+  end = signs.size - trailing_signs(entry).size
+  count = end - entry.item.length.dots
+  marks = Marks { begins_slur: entry.has_opening_bracket(), ends_slur: reader.is_slurred }
   undotted = Reader {
     ..reader,
-    heard: reader.heard + [Sound { ..sound_of(entry.item), dots: 0 }],
+    heard: reader.heard + [Sound { ..sound_of(entry.item), dots: 0, marks }],
+    is_tied: false,
+    is_slurred: false,
     previous: after.previous,
     in_force: after.accidentals.in_force,
   }
@@ -92,11 +162,8 @@ proof fn item_reads_back(style: Style, context: Context, entry: Entry, reader: R
 
     signed = Reader {
       ..reader,
-      accidental: if context.accidentals.needs_sign(style.key, pitch) {
-        pitch.alteration
-      } else {
-        none
-      },
+      has_opening_bracket: entry.has_opening_bracket(),
+      accidental: if context.needs_accidental(style, pitch) { pitch.alteration } else { none },
       octave: if style.intervals.needs_sign(context.previous, pitch) { pitch.octave } else { none },
     }
 
@@ -106,8 +173,38 @@ proof fn item_reads_back(style: Style, context: Context, entry: Entry, reader: R
   }
 
   prove reader.read(style, signs[..count]) == undotted
-  dots_read_back(style, undotted, signs[count..])
-  read_in_two(style, reader, signs[..count], signs[count..])
+  dots_read_back(style, undotted, signs[count..end])
+  read_in_two(style, reader, signs[..count], signs[count..end])
+  dotted = Reader { ..undotted, heard: reader.heard + [Sound { ..sound_of(entry.item), marks }] }
+  prove reader.read(style, signs[..end]) == dotted
+  prove signs[end..] == trailing_signs(entry)
+  marks_read_back(style, context.open, entry, dotted)
+  read_in_two(style, reader, signs[..end], signs[end..])
+}
+
+// The signs that follow an item's dots.
+spec fn trailing_signs(entry: Entry) -> [Sign] {
+  slur: [Sign] = if entry.slur_sign() is some(sign) { [sign] } else { [] }
+  slur + trailing_tie(entry)
+}
+
+spec fn trailing_tie(entry: Entry) -> [Sign] {
+  if entry.item.marks.is_tied { [:tie] } else { [] }
+}
+
+// A note's own signs, and the slur sign of the note before, give its marks.
+proof fn marks_read_back(style: Style, open: Open, entry: Entry, reader: Reader) {
+  require open.allows(style.signs, entry), not reader.is_tied, not reader.is_slurred
+  require reader.heard.last() is some(last)
+    and last.marks
+      == Marks { begins_slur: entry.has_opening_bracket(), ends_slur: open.slur == :short }
+
+  claim reader.read(style, trailing_signs(entry)) == Reader {
+    ..reader,
+    heard: with_marks(reader.heard, entry.item.marks),
+    is_tied: entry.item.marks.is_tied,
+    is_slurred: entry.leaves_open().slur == :short,
+  }
 }
 
 proof fn dots_read_back(style: Style, reader: Reader, dots: [Sign]) {
