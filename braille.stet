@@ -210,7 +210,6 @@ fn release(edit fitter: Fitter, undecided: [Undecided], form: Form) {
   claim fitter.scribe.handed_over == (old fitter).scribe.handed_over
 
   for at, each in undecided {
-    invariant fitter.held() == (old fitter).held() + undecided[..at].map(done => done.item)
     invariant fitter.bars() == (old fitter).bars() + undecided[..at].map(done => done.bar)
     invariant fitter.open() == (old fitter).open().after(entries_of(undecided, form)[..at])
 

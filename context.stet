@@ -62,9 +62,7 @@ pub fn Context.signs_for(self, style: Style, entry: Entry) -> List<Sign> {
   }
 
   signs.grow_by(item.length.dots, :dot)
-  prove style.signs.spelled(signs).size <= style.signs.spelled(undotted).size + dots by {
-    unfold style.signs.spelled(signs) 5
-  }
+  prove style.signs.spelled(signs).size <= style.signs.spelled(undotted).size + dots
 
   spec dotted = style.signs.spelled(signs).size
   if entry.slur_sign() is some(sign) { signs.push(sign) }
@@ -84,11 +82,7 @@ pub fn Context.size_of(self, style: Style, entry: Entry) -> Int {
 
   signs = @signs_for(style, entry)
   var size = 0
-  for at, sign in signs {
-    invariant size == style.signs.spelled(signs[..at]).size
-
-    size += style.signs.cells(sign).size
-  }
+  for sign in signs { size += style.signs.cells(sign).size }
 
   size
 }

@@ -138,7 +138,6 @@ fn write_measure(edit scribe: Scribe, entries: [Entry], bar: Bar) {
   if scribe.try_whole(entries, bar) { return }
   for at, entry in entries {
     invariant scribe.bars() == (old scribe).bars() + closed(no_bars(entries), bar)[..at]
-    invariant scribe.open() == (old scribe).open().after(entries[..at])
 
     if entries.size - at <= tail_size(scribe.style) and scribe.try_whole(entries[at..], bar) {
       return

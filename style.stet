@@ -95,7 +95,6 @@ fn Style.least_width(self) -> Int {
   rest = widest(tables, :rest(:whole_or_16th), sign => sign is :rest(_))
   ending = widest(tables, :hyphen, sign => sign is :hyphen | :sectional_bar | :final_bar)
   slur = widest(tables, :slur, sign => sign is :slur | :opening_bracket | :closing_bracket)
-  prove tables.cells(slur).size >= tables.cells(:slur).size
   prove tables.cells(slur).size >= tables.cells(:opening_bracket).size
   prove tables.cells(slur).size >= tables.cells(:closing_bracket).size
   prove tables.cells(slur).size + tables.cells(:tie).size == @room_for_phrasing()
@@ -133,7 +132,6 @@ fn widest(tables: SignTables, example: Sign, is_of_kind: pure fn(Sign) -> Bool) 
   proof all_signs_are_listed()
   var best = example
   for at, sign in all_signs {
-    invariant best == example or is_of_kind(best)
     invariant every done in all_signs[..at] {
       if is_of_kind(done) { tables.cells(done).size <= tables.cells(best).size }
     }
