@@ -2,10 +2,12 @@
 
 must not panic
 
+part proofs/context
+
 import ./accidentals { Accidentals }
 import ./music { Pitch, max_dots }
 import ./phrasing { Entry, Open }
-import ./signs { Sign, are_in_order, shape_of }
+import ./signs { Sign, are_in_order, shape_of, spelled_in_two }
 import ./style { Style }
 
 // What the reader remembers. `previous` is the note that the next one's octave is judged from.
@@ -28,50 +30,22 @@ pub fn Context.signs_for(self, style: Style, entry: Entry) -> List<Sign> {
   claim if entry.is_possible() { are_in_order(result) }
   claim result[0].may_begin_line()
   claim result[result.size - 1] is :note(_, _) | :rest(_) | :dot | :slur | :closing_bracket | :tie
-  claim if style.holds_any_item() and entry.is_possible() {
-    style.has_room_for(style.signs.spelled(result).size)
-  }
 
   item = entry.item
   shape = shape_of(item.length.value)
   var signs = List<Sign>()
   if entry.has_opening_bracket() { signs.push(:opening_bracket) }
-  spec opening = style.signs.spelled(signs).size
   if item.pitch is some(pitch) {
     if @needs_accidental(style, pitch) { signs.push(:accidental(pitch.alteration)) }
     if style.intervals.needs_sign(@previous, pitch) { signs.push(:octave(pitch.octave)) }
     signs.push(:note(shape, pitch.letter))
-    prove style.signs.spelled(signs).size
-      <= opening
-        + style.signs.cells(:accidental(pitch.alteration)).size
-        + style.signs.cells(:octave(pitch.octave)).size
-        + style.signs.cells(:note(shape, pitch.letter)).size
   } else {
     signs.push(:rest(shape))
   }
 
-  spec undotted = signs
-  spec dots = max_dots * style.signs.dot.size
-  prove if style.holds_any_item() and entry.is_possible() {
-    style.has_room_for(
-      style.signs.spelled(signs).size
-        - opening
-        + dots
-        + if item.pitch is none { 0 } else { style.room_for_phrasing() }
-    )
-  }
-
   signs.grow_by(item.length.dots, :dot)
-  prove style.signs.spelled(signs).size <= style.signs.spelled(undotted).size + dots
-
-  spec dotted = style.signs.spelled(signs).size
   if entry.slur_sign() is some(sign) { signs.push(sign) }
   if item.marks.is_tied { signs.push(:tie) }
-  prove if entry.is_possible() {
-    opening + style.signs.spelled(signs).size - dotted
-      <= if item.pitch is none { 0 } else { style.room_for_phrasing() }
-  }
-
   signs
 }
 
@@ -80,10 +54,10 @@ pub fn Context.size_of(self, style: Style, entry: Entry) -> Int {
   claim result == style.signs.spelled(@signs_for(style, entry)).size
   claim if style.holds_any_item() and entry.is_possible() { style.has_room_for(result) }
 
+  proof if style.holds_any_item() and entry.is_possible() { item_has_room(style, self, entry) }
   signs = @signs_for(style, entry)
   var size = 0
   for sign in signs { size += style.signs.cells(sign).size }
-
   size
 }
 

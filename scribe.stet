@@ -6,7 +6,7 @@ must not panic
 part proofs/scribe, proofs/layout
 
 import ./accidentals { Accidentals }
-import ./context { Context }
+import ./context { Context, trailing_signs, trailing_tie }
 import ./layout {
   bar_cells, closed, dot_cells, ends_in, first_note_is_marked, has_octave_sign, is_abbreviated,
   is_joined, is_last_measure, is_open, is_written_out, line_shows_bars, links_are_joined,

@@ -182,16 +182,6 @@ proof fn item_reads_back(style: Style, context: Context, entry: Entry, reader: R
   read_in_two(style, reader, signs[..end], signs[end..])
 }
 
-// The signs that follow an item's dots.
-spec fn trailing_signs(entry: Entry) -> [Sign] {
-  slur: [Sign] = if entry.slur_sign() is some(sign) { [sign] } else { [] }
-  slur + trailing_tie(entry)
-}
-
-spec fn trailing_tie(entry: Entry) -> [Sign] {
-  if entry.item.marks.is_tied { [:tie] } else { [] }
-}
-
 // A note's own signs, and the slur sign of the note before, give its marks.
 proof fn marks_read_back(style: Style, open: Open, entry: Entry, reader: Reader) {
   require open.allows(style.signs, entry), not reader.is_tied, not reader.is_slurred
