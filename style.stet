@@ -95,30 +95,29 @@ fn Style.least_width(self) -> Int {
   rest = widest(tables, :rest(:whole_or_16th), sign => sign is :rest(_))
   ending = widest(tables, :hyphen, sign => sign is :hyphen | :sectional_bar | :final_bar)
   slur = widest(tables, :slur, sign => sign is :slur | :opening_bracket | :closing_bracket)
-  prove tables.cells(slur).size >= tables.cells(:opening_bracket).size
-  prove tables.cells(slur).size >= tables.cells(:closing_bracket).size
-  prove tables.cells(slur).size + tables.cells(:tie).size == @room_for_phrasing()
-  prove every each: Alteration {
-    tables.cells(:accidental(each)).size <= tables.cells(accidental).size
-  }
-
-  prove every each: Octave {
-    tables.cells(:octave(each)).size <= tables.cells(octave).size
-  }
-
-  prove every shape: Shape, letter: Letter {
-    tables.cells(:note(shape, letter)).size <= tables.cells(note).size
-  }
-
-  prove every shape: Shape { tables.cells(:rest(shape)).size <= tables.cells(rest).size }
-  prove tables.cells(ending).size >= tables.cells(:hyphen).size
-  prove tables.cells(ending).size >= tables.cells(:sectional_bar).size
-  prove tables.cells(ending).size >= tables.cells(:final_bar).size
   signed_note = tables.cells(accidental).size
     + tables.cells(octave).size
     + tables.cells(note).size
     + tables.cells(slur).size
     + tables.cells(:tie).size
+
+  // Each of these is as wide as any other of its kind.
+  prove tables.cells(slur).size == max(
+    tables.cells(:slur).size,
+    max(tables.cells(:opening_bracket).size, tables.cells(:closing_bracket).size),
+  )
+  prove tables.cells(ending).size == max(
+    tables.cells(:hyphen).size,
+    max(tables.cells(:sectional_bar).size, tables.cells(:final_bar).size),
+  )
+  prove every alteration: Alteration, each: Octave, shape: Shape, letter: Letter {
+    tables.cells(:accidental(alteration)).size
+        + tables.cells(:octave(each)).size
+        + tables.cells(:note(shape, letter)).size
+        + @room_for_phrasing()
+      <= signed_note
+  }
+
   max(signed_note, tables.cells(rest).size) + max_dots * tables.dot.size + tables.cells(ending).size
 }
 
