@@ -5,10 +5,13 @@ must not panic
 part proofs/context
 
 import ./accidentals { Accidentals }
-import ./music { Pitch, max_dots }
+import ./music { Item, Pitch, max_dots }
 import ./phrasing { Entry, Open }
-import ./signs { Sign, are_in_order, shape_of, spelled_in_two }
+import ./signs { Sign, SignTables, are_in_order, shape_of, spelled_in_two }
 import ./style { Style }
+
+// The most signs that an item can have.
+const max_signs = 6 + max_dots
 
 // What the reader remembers. `previous` is the note that the next one's octave is judged from.
 pub data Context {
@@ -26,7 +29,7 @@ pub fn Context.needs_accidental(self, style: Style, pitch: Pitch) -> Bool {
 }
 
 pub fn Context.signs_for(self, style: Style, entry: Entry) -> List<Sign> {
-  claim 1 <= result.size <= 6 + max_dots
+  claim 1 <= result.size <= max_signs
   claim if entry.is_possible() { are_in_order(result) }
   claim result[0].may_begin_line()
   claim result[result.size - 1] is :note(_, _) | :rest(_) | :dot | :slur | :closing_bracket | :tie
@@ -34,6 +37,7 @@ pub fn Context.signs_for(self, style: Style, entry: Entry) -> List<Sign> {
   item = entry.item
   shape = shape_of(item.length.value)
   var signs = List<Sign>()
+  signs.reserve(max_signs)
   if entry.has_opening_bracket() { signs.push(:opening_bracket) }
   if item.pitch is some(pitch) {
     if @needs_accidental(style, pitch) { signs.push(:accidental(pitch.alteration)) }
@@ -49,15 +53,31 @@ pub fn Context.signs_for(self, style: Style, entry: Entry) -> List<Sign> {
   signs
 }
 
-// Returns how many cells the item takes.
+// Returns how many cells the item takes. It doesn't list the signs, which would slow every push.
 pub fn Context.size_of(self, style: Style, entry: Entry) -> Int {
   claim result == style.signs.spelled(@signs_for(style, entry)).size
   claim if style.holds_any_item() and entry.is_possible() { style.has_room_for(result) }
 
+  tables = style.signs
+  item = entry.item
+  shape = shape_of(item.length.value)
+  var size = Int(item.length.dots) * tables.dot.size
+  if entry.has_opening_bracket() { size += tables.cells(:opening_bracket).size }
+  if item.pitch is some(pitch) {
+    if @needs_accidental(style, pitch) { size += tables.cells(:accidental(pitch.alteration)).size }
+    if style.intervals.needs_sign(@previous, pitch) {
+      size += tables.cells(:octave(pitch.octave)).size
+    }
+
+    size += tables.cells(:note(shape, pitch.letter)).size
+  } else {
+    size += tables.cells(:rest(shape)).size
+  }
+
+  if entry.slur_sign() is some(sign) { size += tables.cells(sign).size }
+  if item.marks.is_tied { size += tables.cells(:tie).size }
+  proof item_has_size(style, self, entry)
   proof if style.holds_any_item() and entry.is_possible() { item_has_room(style, self, entry) }
-  signs = @signs_for(style, entry)
-  var size = 0
-  for sign in signs { size += style.signs.cells(sign).size }
   size
 }
 

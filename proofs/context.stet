@@ -1,5 +1,5 @@
-// Why any item fits on a line. Its signs are those up to the note or rest, its dots, and those
-// after.
+// Why an item's size is that of its signs, and why it fits on a line. Its signs are those up to the
+// note or rest, then its dots, and then the trailing ones.
 
 part of context
 
@@ -13,35 +13,68 @@ pub spec fn trailing_tie(entry: Entry) -> [Sign] {
   if entry.item.marks.is_tied { [:tie] } else { [] }
 }
 
-proof fn item_has_room(style: Style, context: Context, entry: Entry) {
-  require style.holds_any_item(), entry.is_possible()
-  claim style.has_room_for(style.signs.spelled(context.signs_for(style, entry)).size)
+// How many cells the item has before its dots, apart from an opening bracket.
+spec fn Context.sound_size(self, style: Style, item: Item) -> Int {
+  tables = style.signs
+  shape = shape_of(item.length.value)
+  pitch = item.pitch else return tables.cells(:rest(shape)).size
+  size_if(@needs_accidental(style, pitch), tables, :accidental(pitch.alteration))
+    + size_if(style.intervals.needs_sign(@previous, pitch), tables, :octave(pitch.octave))
+    + tables.cells(:note(shape, pitch.letter)).size
+}
+
+spec fn phrasing_size(tables: SignTables, entry: Entry) -> Int {
+  size_if(entry.has_opening_bracket(), tables, :opening_bracket)
+    + (if entry.slur_sign() is some(sign) { tables.cells(sign).size } else { 0 })
+    + size_if(entry.item.marks.is_tied, tables, :tie)
+}
+
+spec fn size_if(is_written: Bool, tables: SignTables, sign: Sign) -> Int {
+  if is_written { tables.cells(sign).size } else { 0 }
+}
+
+spec fn Context.item_size(self, style: Style, entry: Entry) -> Int {
+  @sound_size(style, entry.item)
+    + Int(entry.item.length.dots) * style.signs.dot.size
+    + phrasing_size(style.signs, entry)
+}
+
+proof fn item_has_size(style: Style, context: Context, entry: Entry) {
+  claim style.signs.spelled(context.signs_for(style, entry)).size == context.item_size(style, entry)
 
   tables = style.signs
-  item = entry.item
-  shape = shape_of(item.length.value)
   signs = context.signs_for(style, entry)
   end = signs.size - trailing_signs(entry).size
-  count = end - item.length.dots
+  count = end - entry.item.length.dots
+  opening = size_if(entry.has_opening_bracket(), tables, :opening_bracket)
   front = tables.spelled(signs[..count]).size
-  dots = max_dots * tables.dot.size
-  back = tables.spelled(trailing_signs(entry)).size
+  dots = Int(entry.item.length.dots) * tables.dot.size
 
-  prove signs[end..] == trailing_signs(entry)
-  spelled_in_two(tables, signs[..end], signs[end..])
-  prove tables.spelled(signs[..end]).size <= front + dots by {
+  prove front == opening + context.sound_size(style, entry.item) by {
+    unfold tables.spelled(signs[..count]) 5
+  }
+
+  prove tables.spelled(signs[..end]).size == front + dots by {
     unfold tables.spelled(signs[..end]) 5
   }
 
-  if item.pitch is some(pitch) {
-    opening = if entry.has_opening_bracket() { tables.cells(:opening_bracket).size } else { 0 }
+  prove signs[end..] == trailing_signs(entry)
+  prove opening + tables.spelled(trailing_signs(entry)).size == phrasing_size(tables, entry)
+  spelled_in_two(tables, signs[..end], signs[end..])
+}
+
+proof fn item_has_room(style: Style, context: Context, entry: Entry) {
+  require style.holds_any_item(), entry.is_possible()
+  claim style.has_room_for(context.item_size(style, entry))
+
+  tables = style.signs
+  dots = max_dots * tables.dot.size
+  prove Int(entry.item.length.dots) * tables.dot.size <= dots
+  if entry.item.pitch is some(pitch) {
     signed = tables.cells(:accidental(pitch.alteration)).size
       + tables.cells(:octave(pitch.octave)).size
-      + tables.cells(:note(shape, pitch.letter)).size
-    prove front <= opening + signed by { unfold tables.spelled(signs[..count]) 5 }
-    prove opening + back <= style.room_for_phrasing()
+      + tables.cells(:note(shape_of(entry.item.length.value), pitch.letter)).size
+    prove phrasing_size(tables, entry) <= style.room_for_phrasing()
     prove style.has_room_for(signed + dots + style.room_for_phrasing())
-  } else {
-    prove front == tables.cells(:rest(shape)).size and back == 0
   }
 }
