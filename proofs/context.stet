@@ -66,15 +66,4 @@ proof fn item_has_size(style: Style, context: Context, entry: Entry) {
 proof fn item_has_room(style: Style, context: Context, entry: Entry) {
   require style.holds_any_item(), entry.is_possible()
   claim style.has_room_for(context.item_size(style, entry))
-
-  tables = style.signs
-  dots = max_dots * tables.dot.size
-  prove Int(entry.item.length.dots) * tables.dot.size <= dots
-  if entry.item.pitch is some(pitch) {
-    signed = tables.cells(:accidental(pitch.alteration)).size
-      + tables.cells(:octave(pitch.octave)).size
-      + tables.cells(:note(shape_of(entry.item.length.value), pitch.letter)).size
-    prove phrasing_size(tables, entry) <= style.room_for_phrasing()
-    prove style.has_room_for(signed + dots + style.room_for_phrasing())
-  }
 }
