@@ -23,8 +23,17 @@ pub type Writer { fitter: Fitter, undecided: List<Undecided> = [] }
   claim every line in @returned() { first_note_is_marked(@style().signs, line) }
   claim every method { @style() == (old self).style() }
 
+  // Unless a slur was undecided, nothing is written before a measure's bar line, if it could fit.
+  claim every method except [push_bar, finish] {
+    if (old @undecided).is_empty() and (old @fitter.waiting).size < @style().width {
+      identical(@fitter.scribe, old @fitter.scribe)
+    }
+  }
+
   // However long a slur is, only its first few notes wait for its form.
   claim @undecided.size < max_short_slur
+
+  // Those notes can be written in either form. A short slur is only ever passed on whole.
   claim every each in @undecided { not each.item.marks.ends_slur }
   claim may_release(@fitter, @undecided, :short) and may_release(@fitter, @undecided, :long)
   claim @fitter.open().slur != :short
@@ -144,7 +153,7 @@ export fn Writer.push_bar(edit self, bar: Bar) -> List<Line> fails EmptyMeasure 
 }
 
 // Returns the remaining lines. A measure that's still open ends as if at a single bar line, and a
-// slur that is gets an opening bracket alone.
+// slur that's still open is long.
 export fn Writer.finish(take self) -> List<Line> {
   claim every line in result { line.cells.size <= (old self).style().width }
   claim linked_items(result) == (old self).held()
@@ -195,6 +204,7 @@ fn Writer.push(edit self, item: Item) -> List<Line> fails BadPhrasing {
   lines
 }
 
+// An undecided slur counts as short, though all that matters here is that it's open.
 fn Writer.open(self) -> Open {
   last = @undecided.last() else return @fitter.open()
   Entry { item: last.item, slur: :short }.leaves_open()

@@ -102,6 +102,7 @@ pub fn Fitter.take_lines(edit self) -> List<Line> {
   claim linked_items(result) + @held() == (old self).held()
   claim @scribe.handed_over == old @scribe.handed_over + result and @scribe.finished == []
   claim @bars() == (old self).bars()
+  claim if (old @scribe).finished.is_empty() { identical(self, old self) }
 
   @scribe.take_lines()
 }
