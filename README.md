@@ -1,8 +1,8 @@
 # Braille Melody Line Writer
 A library, called from Rust, that turns a stream of melody notes into lines of braille music. You
 supply the sign tables and the interval rules, and push notes, rests and bar lines. It chooses the
-octave signs and accidentals, abbreviates repeated measures and breaks the lines. Each finished line
-comes back with links from its cells to your notes.
+octave signs and accidentals, writes ties and slurs, abbreviates repeated measures and breaks the
+lines. Each finished line comes back with links from its cells to your notes.
 
 ## Try it
 Build the crate, and run the small caller in hosts/rust with a key (2 sharps) and a width (16 cells):
@@ -17,6 +17,9 @@ echo 'd4 f#4 a4 | d4 f#4 a4 | c5:4. b4:8 a4 | g4 e4 a3 | d4:2 r |]' |
 ⠐⠱⠻⠪⠀⠶⠀⠡⠹⠄⠚⠪  words 1-11
 ⠐⠳⠫⠸⠪⠀⠐⠕⠧⠣⠅  words 13-18
 ```
+
+It takes `(` before a note to begin a slur, and after one `)` to end it and then `~` for a tie, as in
+`(c4 d4:2)~ d4`.
 
 ## Use it
 Add `stet_braille = { path = "dist/rust" }` to your dependencies. This is
@@ -54,11 +57,21 @@ fn main() -> Result<(), Box<dyn std::error::Error>> {
 - **Emboss the key signature yourself,** in the heading. The lines rely on it, and don't show it.
 - **A cell is any byte,** such as a dot pattern or Braille ASCII. The library doesn't know which one
   is blank, so don't use that as the hyphen: on paper, a divided measure would look like two.
+- **Push ties and slurs with `push_marked_note`.** Its `Marks` say whether the note `is_tied` to the
+  next, `begins_slur` or `ends_slur`, and come back in `link.item.marks`. Ties and slurs may cross any
+  bar line or line break. Lines wait while a slur may still be short, which is for up to three notes.
+- **The tables' `phrasing`** has the tie, the slur sign and the two brackets. It may be `None`.
 - **`Writer::new` refuses a style** whose signs or intervals a reader could confuse, or whose lines
-  can't hold the widest note (12 cells, with the standard signs). After that, only a number out of
-  range or a bar line with nothing before it is refused, and the writer carries on as it was.
+  can't hold the widest note with a tie and a slur sign or bracket. With the standard signs that's 16
+  cells, or 12 if `phrasing` is `None`.
 
-NOTES.md has the rules for breaks, repeats and accidentals.
+After that, only these are refused. Each refusal says why, and the writer carries on as it was.
+- After a tie, a rest, or a note with another letter, alteration or octave.
+- Beginning a slur while one is open, ending one when none is, or both on one note.
+- Any tie or slur, if the tables have no signs for them.
+- A bar line with nothing before it, or a number out of range.
+
+NOTES.md has the rules for ties, slurs, breaks, repeats and accidentals.
 
 ## What's proved
 For any melody, and any tables, rules, key and width that `Writer::new` accepts:
@@ -66,22 +79,29 @@ For any melody, and any tables, rules, key and width that `Writer::new` accepts:
   every pitch exactly, with every rest and dot, through repeat signs and divided measures. That
   reader is in reading.stet. Lengths don't read back exactly: a whole note looks like a 16th, a half
   like a 32nd and so on, and no value sign is written to tell them apart.
-- **A reader can start at any line,** and get the same notes without having seen the lines before it,
-  even in the middle of a divided measure. That reader is in starting.stet.
+- **That reader gets every tie and slur,** on exactly the notes where you pushed it.
+- **A reader can start at any line,** and get the same notes and the ties from them without having seen
+  the lines before it, even in the middle of a divided measure. That leaves out slurs, since one that
+  began earlier isn't restated. That reader is in starting.stet.
 - **No sign is needless.** Without its accidental or its octave sign, the reader who starts at the top
   would get a note wrong or be unsure of it. It's unsure of the octave at a new line and after a
-  double bar, and of an accidental from before a hyphen. refusals.stet proves that it refuses a line
-  with a needless sign, an unmarked first note, or a note parted from its signs.
+  double bar, and of an accidental from before a hyphen or one that a tie brought over a bar line.
+  It doesn't follow a tie over a line break or a double bar. refusals.stet proves that it refuses a
+  line with a needless sign, an unmarked first note, or a note parted from its signs.
 - **The first note on each line has an octave sign.**
 - **No line has more cells than the width.**
 - **Each note and rest comes back in exactly one link,** unchanged and in order.
 - **A link points at all of its item's cells, side by side in one line,** and they're the right
-  entries of your tables. In an abbreviated measure, all the links point at one repeat sign.
+  entries of your tables. In an abbreviated measure, all the links point at one repeat sign, and only
+  the last may cover a tie too.
 - **Each bar line is shown where you pushed it, as the kind that you pushed.** Outside its links, a
   line has nothing else but a hyphen where a measure is divided. So a note is never separated from
   its signs. layout.stet states this and the links' cells, without the reader.
 - **`push_bar` keeps a measure on the current line if it fits there,** and abbreviates it if NOTES.md
-  allows that and the repeat sign fits.
+  allows that and the repeat sign fits. That leaves out a measure that ends inside a slur whose form
+  is undecided. It's placed later by the same proved step, but when that happens is only tested.
+- **A note or a rest is refused exactly when it breaks the limits above** on ties and slurs, and then
+  nothing has changed.
 - **`push_bar` is refused exactly when no note or rest has come since the last,** or since the start.
 - **No call panics.**
 
@@ -91,13 +111,15 @@ begins another and the next cell may not tell them apart. That last test is the 
 proved to be strict enough, and to pass all tables in which no sign begins another.
 
 ## What's only tested
-Generated melodies are compared, cell for cell and link for link, with a plain model of NOTES.md
-(model.tests). They're written with the standard signs, and with generated interval rules and signs of
-one to four cells. Separate readers who know the standard signs also read them back
-(proofreading.tests). These and the fixed cases are all that check:
+Generated melodies, with ties and slurs and without, are compared, cell for cell and link for link,
+with a plain model of NOTES.md (model.tests). They're written with the standard signs, and with
+generated interval rules and signs of one to four cells. Separate readers who know the standard signs
+also read them back (proofreading.tests). These and the fixed cases are all that check:
 - That a measure which doesn't fit starts a new line, and where it's divided.
 - That a measure is written out when NOTES.md says so, and how `finish` places an open one.
-- That lines keep coming if there are no bar lines.
+- Which slurs are short and which are long. Either form is proved to read back.
+- That lines keep coming if there are no bar lines, or under a slur or ties that never end.
+- That a melody without ties or slurs gives the same lines whether or not the tables have their signs.
 - That the standard tables are accepted, and which reason a refusal gives.
 
 The Rust caller is only tested too. It writes a million notes in about half a second.
