@@ -15,6 +15,8 @@ None.
 7. Every bar line that I push is shown where I pushed it, as the kind that I pushed.
 8. Reading the lines gives back every tie and slur, on exactly the notes where I pushed it.
 9. A melody without ties or slurs gives the same lines whether or not the tables have their signs.
+10. The first note or rest after a break that I push always begins a line.
+11. A melody without breaks gives the same lines as it did before there were breaks.
 
 ## Other rules
 **Tables**
@@ -51,8 +53,8 @@ None.
 - A measure with the same pitches, lengths, ties and slurs as the one before becomes one repeat sign.
   Several in a row get a sign each, and not a count.
 - It's written out instead if it has only rests, if the sign would be no shorter, if it follows a
-  double bar, if the one before isn't wholly on the same line, or if a slur enters or leaves either.
-  So no line begins with a repeat sign.
+  double bar, if it has a break inside it, if the one before isn't wholly on the same line, or if a
+  slur enters or leaves either. So no line begins with a repeat sign.
 - A tie into a measure or out of it isn't compared: the sign stands for the pitches as they sounded.
 - A tie out of it is written after the repeat sign, on the same line, and only the last note's link
   covers both. That tie counts on both sides in judging which is shorter.
@@ -67,3 +69,17 @@ None.
   lines, and under a slur or a chain of ties that never ends.
 - `finish` ends an open measure as a single bar line would.
 - The lengths in a measure aren't checked against a meter.
+
+**Breaks that I push**
+- After a bar line, the line simply ends. Inside a measure, it ends with the hyphen, and the measure
+  carries on as any divided measure does, with the same rules for accidentals.
+- A break between a measure's last note or rest and its bar line counts as one after that bar line.
+  So there's no hyphen, and the measure may still be abbreviated. The same goes for one just before
+  `finish`.
+- The notes of a measure up to its first break stay on the current line if they and the hyphen fit
+  there, even if the whole measure wouldn't. Otherwise they start a new line. Lines that grow too
+  long between breaks are broken as above.
+- Ties and slurs cross a break as they do the end of any line. It doesn't change a slur's form.
+- A break at the start, after the last bar line, or straight after another does nothing. No line is
+  empty.
+- A break is never refused, and doesn't change what else is. It still holds after a refused push.
