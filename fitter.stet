@@ -116,8 +116,9 @@ fn tail_size(style: Style) -> Size {
 }
 
 // Writes a measure, or the rest of one. It starts a new line if it doesn't fit on this one, and is
-// divided only if it doesn't fit there either.
-fn write_measure(edit scribe: Scribe, entries: [Entry], bar: Bar) {
+// divided only if it doesn't fit there either. With no bar line, it's a part that the measure goes
+// on from, and is never abbreviated.
+fn write_measure(edit scribe: Scribe, entries: [Entry], bar: Bar?) {
   require not entries.is_empty()
   proved require scribe.open().allows_all(scribe.style.signs, entries)
   claim scribe.open() == (old scribe).open().after(entries)
@@ -127,12 +128,13 @@ fn write_measure(edit scribe: Scribe, entries: [Entry], bar: Bar) {
     scribe.finished == old scribe.finished
   }
 
-  claim if (old scribe).may_abbreviate(entries, bar) {
+  claim if bar is some(kind) and (old scribe).may_abbreviate(entries, kind) {
     scribe.finished == old scribe.finished and scribe.ends_abbreviated()
   }
 
   if not scribe.is_in_measure() {
-    if scribe.try_repeat(entries, bar) or scribe.try_whole(entries, bar) { return }
+    if bar is some(kind) and scribe.try_repeat(entries, kind) { return }
+    if scribe.try_whole(entries, bar) { return }
     scribe.end_line()
   }
 

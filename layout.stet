@@ -79,15 +79,20 @@ pub spec fn bar_cells(tables: SignTables, bar: Bar) -> [Cell] {
   }
 }
 
+// What follows a line's last item: its bar line, or the hyphen if it has none.
+pub spec fn ending_cells(tables: SignTables, bar: Bar?) -> [Cell] {
+  if bar is some(kind) { bar_cells(tables, kind) } else { tables.hyphen }
+}
+
 // The entries of `bars` for items that have no bar line after them.
 pub spec fn no_bars(entries: [Entry]) -> [Bar?] { entries.map(_ => none) }
 
 // Says whether the last item has no bar line after it yet.
 pub spec fn is_open(bars: [Bar?]) -> Bool { not bars.is_empty() and bars[bars.size - 1] is none }
 
-// Puts a bar line after the last item, unless it has one.
-pub spec fn closed(bars: [Bar?], bar: Bar) -> [Bar?] {
-  if is_open(bars) { bars[..bars.size - 1] + [some(bar)] } else { bars }
+// Puts the bar line, if any, after the last item, unless it has one.
+pub spec fn closed(bars: [Bar?], bar: Bar?) -> [Bar?] {
+  if is_open(bars) { bars[..bars.size - 1] + [bar] } else { bars }
 }
 
 // The items from `start` on are all of one measure, and the first of them begins it.

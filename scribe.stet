@@ -8,9 +8,10 @@ part proofs/scribe, proofs/layout
 import ./accidentals { Accidentals }
 import ./context { Context, trailing_signs, trailing_tie }
 import ./layout {
-  bar_cells, closed, dot_cells, ends_in, first_note_is_marked, has_octave_sign, is_abbreviated,
-  is_joined, is_last_measure, is_open, is_written_out, line_shows_bars, links_are_joined,
-  links_are_right, no_bars, opening_cells, own_cells, points_at, shows_bars, slur_cells, tie_cells,
+  bar_cells, closed, dot_cells, ending_cells, ends_in, first_note_is_marked, has_octave_sign,
+  is_abbreviated, is_joined, is_last_measure, is_open, is_written_out, line_shows_bars,
+  links_are_joined, links_are_right, no_bars, opening_cells, own_cells, points_at, shows_bars,
+  slur_cells, tie_cells,
 }
 import ./line { Line, Link, linked_items }
 import ./music { Bar, Item, Marks }
@@ -86,10 +87,10 @@ pub spec fn Scribe.bars(self) -> [Bar?] { @draft.earlier_bars + @draft.bars }
 // How many cells the items would take if they were written out next.
 pub spec fn Scribe.span(self, entries: [Entry]) -> Int { @draft.context.span(@style, entries) }
 
-// This line has room for a measure of this many cells, or the rest of one, with its bar line.
-pub spec fn Scribe.can_hold(self, size: Int, bar: Bar) -> Bool {
+// This line has room for a measure of this many cells, or part of one, with its bar line or hyphen.
+pub spec fn Scribe.can_hold(self, size: Int, bar: Bar?) -> Bool {
   space = if @draft.cells.is_empty() or is_open(@bars()) { 0 } else { @style.signs.space.size }
-  @draft.cells.size + space + size + bar_cells(@style.signs, bar).size <= @style.width
+  @draft.cells.size + space + size + ending_cells(@style.signs, bar).size <= @style.width
 }
 
 // The measure may be a repeat sign, by the rules in NOTES.md, and this line has room for that.
@@ -148,7 +149,8 @@ pub fn Scribe.write(edit self, entry: Entry, bar: Bar?) {
 }
 
 // Writes the items and their bar line if they all fit on this line, and otherwise returns false.
-pub fn Scribe.try_whole(edit self, entries: [Entry], bar: Bar) -> Bool {
+// With no bar line, they have to leave room for a hyphen.
+pub fn Scribe.try_whole(edit self, entries: [Entry], bar: Bar?) -> Bool {
   require not entries.is_empty()
   proved require @open().allows_all(@style.signs, entries)
   claim if result { @open() == (old self).open().after(entries) }
@@ -162,10 +164,10 @@ pub fn Scribe.try_whole(edit self, entries: [Entry], bar: Bar) -> Bool {
   claim result == (old self).can_hold((old self).span(entries), bar)
   claim @finished == old @finished
 
-  room = @draft.room(@style) - bar_size(@style.signs, bar)
+  room = @draft.room(@style) - ending_size(@style.signs, bar)
   if not @draft.context.fits(@style, entries, room) { return false }
   for at, entry in entries {
-    invariant @draft.context.span(@style, entries[at..]) + bar_size(@style.signs, bar)
+    invariant @draft.context.span(@style, entries[at..]) + ending_size(@style.signs, bar)
       <= @draft.room(@style)
     invariant at == 0 or (@draft.is_in_measure and @draft.ends_with_item())
     invariant @draft.context.open == (old self).open().after(entries[..at])
@@ -174,7 +176,7 @@ pub fn Scribe.try_whole(edit self, entries: [Entry], bar: Bar) -> Bool {
     @draft.write(@style, entry)
   }
 
-  @draft.end_measure(@style, bar)
+  if bar is some(kind) { @draft.end_measure(@style, kind) }
   true
 }
 
@@ -235,8 +237,7 @@ pub fn Scribe.take_lines(edit self) -> List<Line> {
 spec fn Draft.items(self) -> [Item] { @links.map(link => link.item) }
 
 fn Draft.has_room_for(self, style: Style, entry: Entry, bar: Bar?) -> Bool {
-  ending = if bar is some(kind) { bar_size(style.signs, kind) } else { style.signs.hyphen.size }
-  @context.size_of(style, entry) + ending <= @room(style)
+  @context.size_of(style, entry) + ending_size(style.signs, bar) <= @room(style)
 }
 
 // Returns how many cells are left for the next item.
@@ -445,4 +446,9 @@ fn repeat_size(tables: SignTables, last: Entry) -> Int {
 
 fn bar_size(tables: SignTables, bar: Bar) -> Size {
   if sign_of(bar) is some(sign) { tables.cells(sign).size } else { 0 }
+}
+
+// The room that an item has to leave, for its bar line or else for a hyphen.
+fn ending_size(tables: SignTables, bar: Bar?) -> Size {
+  if bar is some(kind) { bar_size(tables, kind) } else { tables.hyphen.size }
 }

@@ -51,3 +51,12 @@ test "a link covers its note's own signs" {
     Link { item: item("r", 1), start: 7, end: 8 },
   ]
 }
+
+test "part of a measure is written whole only if it leaves room for a hyphen" {
+  var scribe = Scribe(standard_style(12))
+  write_all(edit scribe, "c4 d4", :single)
+  entries = List.filled(8, Entry { item: item("e4") })
+  expect not scribe.try_whole(entries, none)
+  expect scribe.try_whole(entries[..7], none)
+  expect finish(edit scribe) == [`"?: $$$$$$$"`]
+}
