@@ -43,8 +43,9 @@ pub type Writer { fitter: Fitter, undecided: List<Undecided> = [] }
   claim @open().tie == tied_pitch(@pushed())
   claim (@open().slur is not none) == ends_in_slur(@pushed())
 
-// A note of a slur that may still be short, and the bar line that was pushed after it.
-data Undecided { item: Item, bar: Bar? = none }
+// A note of a slur that may still be short, and the bar line and the break that were pushed after
+// it.
+data Undecided { item: Item, bar: Bar? = none, has_break: Bool = false }
 
 // Braille can't show a measure with nothing in it. Push a rest, or leave out the bar line.
 pub type EmptyMeasure {}
@@ -152,6 +153,23 @@ export fn Writer.push_bar(edit self, bar: Bar) -> List<Line> fails EmptyMeasure 
   @fitter.take_lines()
 }
 
+// Has the next note or rest begin a line. If its measure goes on, the line before ends with a
+// hyphen, and comes back from a later call.
+export fn Writer.push_break(edit self) -> List<Line> {
+  claim every line in result { line.cells.size <= @style().width }
+  claim linked_items(result) + @held() == (old self).held()
+  claim @returned() == (old self).returned() + result
+  claim @bars() == (old self).bars()
+
+  if edit @undecided.last() is some(last) {
+    last.has_break = true
+    return []
+  }
+
+  @fitter.push_break()
+  @fitter.take_lines()
+}
+
 // Returns the remaining lines. A measure that's still open ends as if at a single bar line, and a
 // slur that's still open is long.
 export fn Writer.finish(take self) -> List<Line> {
@@ -225,6 +243,7 @@ fn release(edit fitter: Fitter, undecided: [Undecided], form: Form) {
 
     fitter.push(Entry { item: each.item, slur: form })
     if each.bar is some(bar) { fitter.end_measure(bar) }
+    if each.has_break { fitter.push_break() }
   }
 }
 

@@ -10,6 +10,8 @@ fn lines_of(melody: Str, style: Style = standard_style()) -> List<Line> {
   for at, word in melody.words().list() {
     if bar(word) is some(kind) {
       lines += writer.push_bar(kind)
+    } else if word == "/" {
+      lines += writer.push_break()
     } else {
       lines += writer.push(item(word, u64(at)))
     }
@@ -257,5 +259,90 @@ test "lines keep coming under a slur or a chain of ties that never ends" {
     }
 
     expect id - returned <= 2 * 16
+  }
+}
+
+test "a song's lines end where its words do, just before an upbeat" {
+  song = "d4 | (g4:2 b4:8 g4:8) | b4:2 a4 | g4:2 e4 | d4:2 / "
+    + "d4 | (g4:2 b4:8 g4:8) | b4:2 (a4:8 b4:8) | d5:2. |]"
+  expect phrased(song, key: 1) == [`": RCJCH T[ R$ O"`, `": RCJCH TICJ O'<K`]
+}
+
+test "at a break after a bar line, the line simply ends" {
+  expect phrased("c4 d4 | e4 f4 || / g4 a4 | / b4 c5 |]") == [`"?: $]<K'`, `"\[`, `"W?<K`]
+}
+
+test "after a break inside a measure, accidentals are as in any divided measure" {
+  expect phrased("c4 f#4 bb4 / f#4 b4 | f4") == [`"?%]<W"`, `%"]*W ]`]
+  expect phrased("f#4~ | f#4 / g4 / f4") == [`%"]@C ]"`, `"\"`, `*"]`]
+}
+
+test "ties and slurs cross a break, and a slur keeps its form" {
+  expect phrased("(c4 d4 / e4) f#4~ | / f#4 f#4 g4") == [`"?C:C"`, `"$%]@C`, `%"]]\`]
+  expect phrased("(c4 / d4 | / e4 / f4)") == [`"?C"`, `":C`, `"$C"`, `"]`]
+  expect phrased("(c4 / d4 | / e4 / f4 / g4)") == [`;B"?"`, `":`, `"$"`, `"]"`, `"\^2`]
+  expect phrased("(c4 / d4 /") == [`;B"?"`, `":`]
+}
+
+test "a measure with a break inside it isn't abbreviated, nor is the next" {
+  expect phrased("c4 e4 g4 | c4 e4 g4 | / c4 e4 g4 | c4 / e4 g4 | c4 e4 g4")
+    == [`"?$\ 7`, `"?$\ ?"`, `"$\ ?$\`]
+  expect phrased("c4 e4 | c4 e4 / c4 e4 | c4 e4") == [`"?$ ?$"`, `"?$ ?$`]
+}
+
+test "the notes before a measure's first break stay on the line if they and the hyphen fit" {
+  start = "c4 d4 e4 f4 | g4 a4 b4 c5 | d5 c5"
+  expect phrased("{start} / b4 a4 g4 f4 e4 d4 | c4", 16) == [`"?:$] \[W? :?"`, `"W[\]$: ?`]
+  expect phrased("{start} b4 a4 g4 f4 e4 / d4 | c4", 16) == [`"?:$] \[W?`, `.:?W[\]$"`, `": ?`]
+  expect phrased("{start} b4 a4 / g4", 16) == [`"?:$] \[W? :?W["`, `"\`]
+  expect phrased("{start} b4 a4 g4 / f4", 16) == [`"?:$] \[W?`, `.:?W[\"`, `"]`]
+}
+
+test "a line that grows too long between breaks is divided, with no signs for ties or slurs" {
+  for count in [11, 12, 13, 20] {
+    expect braille("c4 / {"d4 ".repeat(count)} / e4", standard_style(12))
+      == [`"?"`, `"::::::::::"`, `"` + ":".repeat(count - 10) + `"`, `"$`]
+  }
+}
+
+test "a break at the start, at the end or after another does nothing, and none has a link" {
+  melody = "/ c4 r / / r d4 | /"
+  expect phrased(melody) == [`"?V"`, `V":`]
+  expect lines_of(melody).map(line => line.links.map(link => link.item.id)) == [[1, 2], [5, 6]]
+  expect braille("/ /") == []
+}
+
+test "a break just before a bar line or the end counts as one after it" {
+  expect braille("c4 d4 / | e4 / || / f4 /") == [`"?:`, `"$<K'`, `"]`]
+  expect braille("c4 d4 | c4 d4 / | c4 d4 | c4 d4 /") == [`"?: 7`, `"?: 7`]
+  expect phrased("(c4 / | d4 / |] e4)") == [`"?C`, `":C<K`, `"$`]
+}
+
+test "a break changes no refusal, and outlasts one" {
+  var writer = Writer(phrased_style())
+  var lines = writer.push_break()
+  expect writer.push_bar(:single) fails EmptyMeasure {}
+  (first, next, sign) = each(("c4~", "c4", ""), ("(c4~", "c4)", "C"))
+  lines += writer.push(item(first)) + writer.push_break()
+  has_bar = each(false, true)
+  if has_bar {
+    lines += writer.push_bar(:single) + writer.push_break()
+    expect writer.push_bar(:single) fails EmptyMeasure {}
+  }
+
+  expect writer.push(item("d4")) fails :broken_tie
+  lines += writer.push(item(next))
+  hyphen = if has_bar { "" } else { `"` }
+  expect (lines + writer.finish()).map(line => line.cells.utf8_lossy())
+    == [`"?` + "{sign}@C{hyphen}", `"?`]
+}
+
+test "lines keep coming between breaks, however wide they may be" {
+  var writer = Writer(phrased_style(10_000)), returned = 0
+  first = each("c4", "(c4")
+  for id in 0..100 {
+    returned += writer.push(item(if id == 0 { first } else { "d4" })).size
+    returned += writer.push_break().size
+    expect id - returned < max_short_slur
   }
 }

@@ -10,7 +10,13 @@ import ./scribe { Scribe }
 import ./style { BadStyle, Style }
 
 // A measure waits until its size is known.
-pub type Fitter { pub readonly scribe: Scribe, pub readonly waiting: List<Entry> = [] }
+pub type Fitter {
+  pub readonly scribe: Scribe,
+  pub readonly waiting: List<Entry> = [],
+  // A break was pushed after the latest item. It waits for the next, since a bar line may come
+  // first.
+  has_break: Bool = false,
+}
   claim is_open(@bars()) == not @waiting.is_empty()
   claim @scribe.open().allows_all(@scribe.style.signs, @waiting)
   claim every method except [push] { @open() == (old self).open() }
@@ -48,6 +54,13 @@ pub fn Fitter.push(edit self, entry: Entry) {
   claim @held() == (old self).held() + [entry.item]
   claim @bars() == (old self).bars() + [none]
 
+  if @has_break {
+    if not @waiting.is_empty() { write_measure(edit @scribe, @waiting, none) }
+    @scribe.end_line()
+    @waiting.clear()
+    @has_break = false
+  }
+
   @waiting.push(entry)
 
   // Each item takes a cell or more, so now the measure can't fit on a line. Writing most of what
@@ -81,6 +94,13 @@ pub fn Fitter.end_measure(edit self, bar: Bar) {
 
   write_measure(edit @scribe, @waiting, bar)
   @waiting.clear()
+}
+
+// Has the next item begin a line.
+pub fn Fitter.push_break(edit self) {
+  claim @held() == (old self).held() and @bars() == (old self).bars()
+
+  if @waiting.is_empty() { @scribe.end_line() } else { @has_break = true }
 }
 
 // Finishes the last line. A measure that's still open ends as if at a single bar line.
