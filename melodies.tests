@@ -28,8 +28,27 @@ pub type Move = rest | by(Steps) | to(Position)
 pub type Steps = Int where -8 <= it <= 8
 pub type Position = Int where 0 <= it <= 62
 
-// A note or a rest, and the bar line that's pushed after it.
-pub data Event { item: Item, bar: Bar? }
+// A note or a rest, and the bar line and the breaks that are pushed after it.
+pub data Event { item: Item, bar: Bar?, breaks: Side? = none }
+
+// Where a break is pushed, if the item has a bar line.
+pub type Side = before_bar | after_bar | both
+
+// A break after one of a melody's items, or after the end of that item's measure.
+pub data Break { place: u16, ends_measure: Bool, side: Side }
+
+pub fn with_breaks(events: [Event], breaks: [Break]) -> List<Event> {
+  if events.is_empty() { return [] }
+
+  var broken = copy events
+  for each in breaks {
+    var at = Int(each.place) % events.size
+    while each.ends_measure and bar_after(events, at) is none { at += 1 }
+    broken[at].breaks = each.side
+  }
+
+  broken
+}
 
 // It has ties and slurs if the style has their signs.
 pub fn Melody.events(self, style: Style) -> List<Event> {
@@ -127,7 +146,9 @@ pub fn transcribe(style: Style, events: [Event]) -> List<Line> {
       writer.push_rest(item.id, item.length)
     }
 
+    if event.breaks is some(:before_bar | :both) { lines += writer.push_break() }
     if event.bar is some(bar) { lines += writer.push_bar(bar) }
+    if event.breaks is some(:after_bar | :both) { lines += writer.push_break() }
   }
 
   lines + writer.finish()

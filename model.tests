@@ -2,7 +2,7 @@
 // whole melody at once, and remembers nothing: it looks back for whatever it needs.
 
 import ./line { Line, Link }
-import ./melodies { Event, Melody, bar_after, in_key, transcribe }
+import ./melodies { Break, Event, Melody, bar_after, in_key, transcribe, with_breaks }
 import ./music { Bar, Item, Key, Pitch }
 import ./samples { item, phrased_style, standard_style }
 import ./signs { Cell, PhrasingSigns }
@@ -11,13 +11,16 @@ import ./styles { Plan, Spare }
 
 data Model { style: Style, events: List<Event> }
 
-// A line has as many measures as fit. If none does, it has as many items as fit.
+// A line has as many measures as fit, and stops at a break, even if that's inside one. If none
+// fits, it has as many items as fit.
 fn Model.lines(self) -> List<Line> {
   var lines = List<Line>(), from = 0
   while from < @events.size {
-    var to = @measure_end(from)
+    var to = @next_stop(from)
     if @fits(from, to) {
-      while to < @events.size and @fits(from, @measure_end(to)) { to = @measure_end(to) }
+      while to < @events.size and not @has_break(to - 1) and @fits(from, @next_stop(to)) {
+        to = @next_stop(to)
+      }
     } else {
       to = from + 1
       while @fits(from, to + 1) { to += 1 }
@@ -40,6 +43,13 @@ fn Model.measure_start(self, at: Int) -> Int {
 
 fn Model.measure_end(self, at: Int) -> Int {
   if @bar(at) is not none { at + 1 } else { @measure_end(at + 1) }
+}
+
+fn Model.has_break(self, at: Int) -> Bool { @events[at].breaks is not none }
+
+// The end of the item's measure, or a break before that.
+fn Model.next_stop(self, at: Int) -> Int {
+  if @bar(at) is not none or @has_break(at) { at + 1 } else { @next_stop(at + 1) }
 }
 
 // Writes `events[from..to]` as one line, however long that is.
@@ -84,6 +94,7 @@ fn Model.is_abbreviated(self, from: Int, first: Int) -> Bool {
   var size = 0
   for at in first..end { size += @written(from, at).size }
   before >= from
+    and @next_stop(first) == end
     and @music(before, first) == @music(first, end)
     and @events[first..end].any(event => event.item.pitch is not none)
     and @style.signs.repeat.size + @tie(end - 1).size < size
@@ -232,6 +243,28 @@ test "and for a measure of each length, up to several lines" {
     last = Event { item: sound, bar }
     measure = List.filled(count, Event { item: sound, bar: none }) + [last]
     expect_agreement(style, [Event { item: item("r"), bar: :single }] + measure + measure)
+  }
+}
+
+test "and with breaks" (melody: Melody, plan: Plan, breaks: List<Break>) {
+  // Few generated lines would fill up if they had all of the breaks.
+  some_breaks = breaks.first_items(each(2, 1000))
+  expect_agreement(plan.style(), with_breaks(melody.events(plan.style()), some_breaks))
+}
+
+test "and with a break at each place in a measure of each length" {
+  var style = standard_style(14)
+  style.signs.hyphen = List.filled(each(1, 3), u8('-'))
+  sound = item(each("r", "c4"))
+  bar = each(Bar.single, Bar.sectional)
+  for count in 0..32 {
+    last = Event { item: sound, bar }
+    measure = List.filled(count, Event { item: sound, bar: none }) + [last]
+    for at in 0..=count {
+      var broken = copy measure
+      broken[at].breaks = :before_bar
+      expect_agreement(style, [Event { item: item("r"), bar: :single }] + broken + [last])
+    }
   }
 }
 

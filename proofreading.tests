@@ -2,7 +2,7 @@
 // standard signs and rules by heart, and call none of the library's code.
 
 import ./line { Line }
-import ./melodies { Event, Melody, bar_after, in_key, transcribe }
+import ./melodies { Break, Event, Melody, bar_after, in_key, transcribe, with_breaks }
 import ./music { Alteration, Bar, Key, Letter, Marks, Pitch }
 import ./samples { phrased_style, standard_style }
 import ./style { Style }
@@ -172,9 +172,10 @@ test "someone who reads from the top finds each item where its link says, and ea
   melody: Melody,
   key: Key,
   width: Width,
+  breaks: List<Break>,
 ) {
   style = style_of(width, key, each(false, true))
-  events = melody.events(style)
+  events = with_breaks(melody.events(style), breaks[..each(0, breaks.size)])
   lines = transcribe(style, events)
   var reader = Reader { key, has_read_from_top: true }
   for line in lines {
@@ -191,9 +192,14 @@ fn without_first_slur(take heard: List<Heard>) -> List<Heard> {
   kept
 }
 
-test "so does someone who starts at any line" (melody: Melody, key: Key, width: Width) {
+test "so does someone who starts at any line" (
+  melody: Melody,
+  key: Key,
+  width: Width,
+  breaks: List<Break>,
+) {
   style = style_of(width, key, each(false, true))
-  events = melody.events(style)
+  events = with_breaks(melody.events(style), breaks[..each(0, breaks.size)])
   for line in transcribe(style, events) {
     var reader = Reader { key, has_read_from_top: false }
 
@@ -224,4 +230,23 @@ test "lines fit, and have a hyphen just where a measure is divided" (
       expect not line.cells.has(' ') and line.cells.size > width - 11
     }
   }
+}
+
+test "a line ends at each break, and has a hyphen only if its measure goes on" (
+  melody: Melody,
+  key: Key,
+  width: Width,
+  breaks: List<Break>,
+) {
+  style = style_of(width, key, each(false, true))
+  events = with_breaks(melody.events(style), breaks)
+  var done = 0
+  for line in transcribe(style, events) {
+    expect 0 < line.cells.size <= style.width
+    expect events[done..done + line.links.size - 1].all(event => event.breaks is none)
+    done += line.links.size
+    expect line.cells.ends_with(`"`) == (bar_after(events, done - 1) is none)
+  }
+
+  expect done == events.size
 }
