@@ -25,5 +25,6 @@ fn push(writer: &mut Writer, id: u64, word: &str) -> Result<Vec<Line>, Box<dyn E
         }
         Event::Rest(length) => writer.push_rest(id, &length)?,
         Event::Bar(bar) => writer.push_bar(bar)?,
+        Event::Break => writer.push_break()?,
     })
 }

@@ -5,16 +5,18 @@ pub enum Event {
     Note(Pitch, Length, Marks),
     Rest(Length),
     Bar(Bar),
+    Break,
 }
 
-/// Reads a note such as `f#4:8.`, a rest such as `r:2`, or one of `|`, `||` and `|]`. A note or a
-/// rest with no value is a quarter. A note may have `(` before it to begin a slur, and after it `)`
-/// to end one and then `~` for a tie.
+/// Reads a note such as `f#4:8.`, a rest such as `r:2`, one of `|`, `||` and `|]`, or `/` for a
+/// line break. A note or a rest with no value is a quarter. A note may have `(` before it to begin
+/// a slur, and after it `)` to end one and then `~` for a tie.
 pub fn parse_event(word: &str) -> Option<Event> {
     Some(match word.split_once(':').unwrap_or((word, "4")) {
         _ if word == "|" => Event::Bar(Bar::Single),
         _ if word == "||" => Event::Bar(Bar::Sectional),
         _ if word == "|]" => Event::Bar(Bar::Final),
+        _ if word == "/" => Event::Break,
         ("r", length) => Event::Rest(parse_length(length)?),
         _ => parse_note(word)?,
     })

@@ -59,3 +59,9 @@ fn a_bad_mark_is_named() {
         assert_eq!(run(&["0", "40"], melody).unwrap_err(), expected);
     }
 }
+
+#[test]
+fn a_slash_ends_a_line() {
+    let expected = "⠐⠹⠧⠐  words 2-3\n⠧⠐⠱  words 6-7\n";
+    assert_eq!(run(&["0", "40"], "/ c4 r / / r d4 | /").unwrap(), expected);
+}

@@ -5,7 +5,7 @@ use transcribe::tables::{plain_style, standard_style};
 use transcribe::transcribe;
 
 fn write_a_million(phrase: &str, style: &Style) {
-    let is_item = |word: &&str| !word.starts_with('|');
+    let is_item = |word: &&str| !word.starts_with(['|', '/']);
     let melody = phrase.repeat(1_000_000 / phrase.split_whitespace().filter(is_item).count());
     let began = Instant::now();
     let lines = transcribe(style, &melody).unwrap();
@@ -39,6 +39,16 @@ fn with_ties_and_slurs() {
     let long_slur = format!("(c4 {} c4) ", "d4 r | ".repeat(400_000));
     for width in [16, 1 << 56] {
         for phrase in ["(c4 | f#4~ | f#4) (g4 r a4) ", "f#4~ ", "f#4:2.~ | ", &long_slur] {
+            write_a_million(phrase, &standard_style(-3, width));
+        }
+    }
+}
+
+#[test]
+fn with_breaks() {
+    let long_part = format!("c4 | {} / ", "d4 r ".repeat(200_000));
+    for width in [16, 1 << 56] {
+        for phrase in ["f#4 / ", "(c4 / | f#4~ / f#4) (g4 r | / / a4) ", &long_part] {
             write_a_million(phrase, &standard_style(-3, width));
         }
     }

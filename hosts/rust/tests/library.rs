@@ -68,3 +68,13 @@ fn a_refused_mark_comes_with_its_reason() {
     writer.push_note(3, &MIDDLE_C, &QUARTER).unwrap();
     assert_eq!(writer.finish().unwrap()[0].cells, b"\"?@C?");
 }
+
+#[test]
+fn a_break_after_a_bar_line_gives_back_its_line() {
+    let mut writer = Writer::new(&plain_style(0, 12)).unwrap();
+    writer.push_note(1, &MIDDLE_C, &QUARTER).unwrap();
+    writer.push_bar(Bar::Single).unwrap();
+    assert_eq!(writer.push_break().unwrap()[0].cells, b"\"?");
+    assert!(writer.push_break().unwrap().is_empty());
+    assert!(writer.finish().unwrap().is_empty());
+}
