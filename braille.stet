@@ -4,7 +4,7 @@ must not panic
 
 import ./fitter { Fitter }
 import ./layout { closed, first_note_is_marked, is_open, links_are_right, shows_bars }
-import ./line { Line, linked_items }
+import ./line { Line, broken, keeps_breaks, linked_items }
 import ./music { Bar, Item, Length, Marks, Pitch }
 import ./phrasing {
   BadPhrasing, Entry, Form, Open, ends_in_slur, max_short_slur, may_follow, settled_form,
@@ -23,9 +23,12 @@ pub type Writer { fitter: Fitter, undecided: List<Undecided> = [] }
   claim every line in @returned() { first_note_is_marked(@style().signs, line) }
   claim every method { @style() == (old self).style() }
 
-  // Unless a slur was undecided, nothing is written before a measure's bar line, if it could fit.
-  claim every method except [push_bar, finish] {
-    if (old @undecided).is_empty() and (old @fitter.waiting).size < @style().width {
+  // Unless a slur was undecided, nothing is written before a measure's bar line or a break, if it
+  // could fit.
+  claim every method except [push_bar, push_break, finish] {
+    if (old @undecided).is_empty()
+        and (old self).breaks().last() != true
+        and (old @fitter.waiting).size < @style().width {
       identical(@fitter.scribe, old @fitter.scribe)
     }
   }
@@ -67,11 +70,15 @@ spec fn Writer.pushed(self) -> [Item] { linked_items(@returned()) + @held() }
 // The bar line that was pushed after each item, if any, from the start of the melody.
 spec fn Writer.bars(self) -> [Bar?] { @fitter.bars() + @undecided.map(each => each.bar) }
 
+// Whether a break was pushed after each item, before its bar line or after it.
+spec fn Writer.breaks(self) -> [Bool] { @fitter.breaks + @undecided.map(each => each.has_break) }
+
 // This is `before` with one more item, and with `lines` handed back.
 spec fn Writer.has_taken(self, before: Writer, item: Item, lines: [Line]) -> Bool {
   lines.all(line => line.cells.size <= @style().width)
     and linked_items(lines) + @held() == before.held() + [item]
     and @bars() == before.bars() + [none]
+    and @breaks() == before.breaks() + [false]
     and @returned() == before.returned() + lines
 }
 
@@ -81,7 +88,10 @@ export fn Writer.new(take style: Style) -> Writer fails BadStyle {
   claim succeeds == style.is_valid()
   claim if succeeds { result.style() == style }
   claim if succeeds {
-    result.held() == [] and result.returned() == [] and result.bars() == []
+    result.held() == []
+      and result.returned() == []
+      and result.bars() == []
+      and result.breaks() == []
   }
 
   Writer { fitter: Fitter(style) }
@@ -124,7 +134,7 @@ export fn Writer.push_rest(edit self, id: u64, length: Length) -> List<Line> fai
 // Ends a measure. If that fails, nothing has changed.
 export fn Writer.push_bar(edit self, bar: Bar) -> List<Line> fails EmptyMeasure {
   claim succeeds == is_open((old self).bars())
-  claim @bars() == closed((old self).bars(), bar)
+  claim @bars() == closed((old self).bars(), bar) and @breaks() == (old self).breaks()
   claim if fails { identical(self, old self) }
   claim if succeeds {
     every line in result { line.cells.size <= @style().width }
@@ -159,7 +169,7 @@ export fn Writer.push_break(edit self) -> List<Line> {
   claim every line in result { line.cells.size <= @style().width }
   claim linked_items(result) + @held() == (old self).held()
   claim @returned() == (old self).returned() + result
-  claim @bars() == (old self).bars()
+  claim @bars() == (old self).bars() and @breaks() == broken((old self).breaks())
 
   if edit @undecided.last() is some(last) {
     last.has_break = true
@@ -175,6 +185,7 @@ export fn Writer.push_break(edit self) -> List<Line> {
 export fn Writer.finish(take self) -> List<Line> {
   claim every line in result { line.cells.size <= (old self).style().width }
   claim linked_items(result) == (old self).held()
+  claim keeps_breaks((old self).returned() + result, (old self).breaks())
   claim reads_back((old self).style(), (old self).returned() + result)
   claim every line in (old self).returned() + result { reads_alone((old self).style(), line) }
   claim every line in result { links_are_right((old self).style().signs, line) }
@@ -233,12 +244,14 @@ fn release(edit fitter: Fitter, undecided: [Undecided], form: Form) {
   proved require may_release(fitter, undecided, form)
   claim fitter.held() == (old fitter).held() + undecided.map(each => each.item)
   claim fitter.bars() == (old fitter).bars() + undecided.map(each => each.bar)
+  claim fitter.breaks == (old fitter).breaks + undecided.map(each => each.has_break)
   claim fitter.open() == (old fitter).open().after(entries_of(undecided, form))
   claim fitter.scribe.style == (old fitter).scribe.style
   claim fitter.scribe.handed_over == (old fitter).scribe.handed_over
 
   for at, each in undecided {
     invariant fitter.bars() == (old fitter).bars() + undecided[..at].map(done => done.bar)
+    invariant fitter.breaks == (old fitter).breaks + undecided[..at].map(done => done.has_break)
     invariant fitter.open() == (old fitter).open().after(entries_of(undecided, form)[..at])
 
     fitter.push(Entry { item: each.item, slur: form })

@@ -3,7 +3,7 @@
 must not panic
 
 import ./layout { closed, is_open, no_bars, shows_bars }
-import ./line { Line, linked_items }
+import ./line { Line, breaks_outlast, broken, keeps_breaks, linked_items }
 import ./music { Bar, Item }
 import ./phrasing { Entry, Open, items_of }
 import ./scribe { Scribe }
@@ -16,6 +16,8 @@ pub type Fitter {
   // A break was pushed after the latest item. It waits for the next, since a bar line may come
   // first.
   has_break: Bool = false,
+  // Whether a break was pushed after each item, from the start of the melody.
+  pub readonly breaks: ProofOnly<List<Bool>> = proof_only([]),
 }
   claim is_open(@bars()) == not @waiting.is_empty()
   claim @scribe.open().allows_all(@scribe.style.signs, @waiting)
@@ -23,9 +25,18 @@ pub type Fitter {
   claim every method { @scribe.style == old @scribe.style }
   claim every method except [take_lines] { @scribe.handed_over == old @scribe.handed_over }
 
-  // Nothing is written before a measure's bar line, unless it has too many items for any line.
-  claim every method except [end_measure, finish, take_lines] {
-    if (old @waiting).size < @scribe.style.width { identical(@scribe, old @scribe) }
+  // Each break has ended a line, except the one that's waiting.
+  claim @breaks.size == @bars().size
+  claim if @has_break or not @waiting.is_empty() { @has_break == (@breaks.last() == true) }
+  claim keeps_breaks(@scribe.lines(), @settled_breaks())
+  claim every method except [push, push_break] { @breaks == old @breaks }
+
+  // Nothing is written before a measure's bar line or a break, unless it has too many items for any
+  // line.
+  claim every method except [end_measure, push_break, finish, take_lines] {
+    if (old @waiting).size < @scribe.style.width and (old @breaks).last() != true {
+      identical(@scribe, old @scribe)
+    }
   }
 
 pub fn Fitter.new(take style: Style) -> Fitter fails BadStyle {
@@ -44,6 +55,10 @@ pub spec fn Fitter.held(self) -> [Item] { @scribe.held() + items_of(@waiting) }
 // The bar line that was given after each item, if any, from the start of the melody.
 pub spec fn Fitter.bars(self) -> [Bar?] { @scribe.bars() + no_bars(@waiting) }
 
+spec fn Fitter.settled_breaks(self) -> [Bool] {
+  if @has_break and not @breaks.is_empty() { @breaks[..@breaks.size - 1] } else { @breaks }
+}
+
 pub fn Fitter.open(self) -> Open {
   if @waiting.last() is some(last) { last.leaves_open() } else { @scribe.open() }
 }
@@ -52,16 +67,26 @@ pub fn Fitter.push(edit self, entry: Entry) {
   proved require @open().allows(@scribe.style.signs, entry)
   claim @open() == entry.leaves_open() and not @waiting.is_empty()
   claim @held() == (old self).held() + [entry.item]
-  claim @bars() == (old self).bars() + [none]
+  claim @bars() == (old self).bars() + [none] and @breaks == old @breaks + [false]
+
+  // If the items before a break fit on the current line, that's the only line that it ends.
+  spec before = old @scribe
+  claim if (old @breaks).last() == true and before.can_hold(before.span(old @waiting), none) {
+    @scribe.finished.size <= before.finished.size + 1
+  }
 
   if @has_break {
     if not @waiting.is_empty() { write_measure(edit @scribe, @waiting, none) }
     @scribe.end_line()
     @waiting.clear()
     @has_break = false
+    proof breaks_outlast((old @scribe).lines(), @scribe.lines(), (old self).settled_breaks())
+    prove keeps_breaks(@scribe.lines(), @breaks)
   }
 
+  spec ended = @scribe.lines()
   @waiting.push(entry)
+  @breaks = proof_only(@breaks + [false])
 
   // Each item takes a cell or more, so now the measure can't fit on a line. Writing most of what
   // there is of it keeps lines coming from a melody that has no bar lines.
@@ -77,6 +102,7 @@ pub fn Fitter.push(edit self, entry: Entry) {
     }
 
     @waiting.remove_range(0, count)
+    proof breaks_outlast(ended, @scribe.lines(), @breaks)
   }
 }
 
@@ -94,18 +120,22 @@ pub fn Fitter.end_measure(edit self, bar: Bar) {
 
   write_measure(edit @scribe, @waiting, bar)
   @waiting.clear()
+  proof breaks_outlast((old @scribe).lines(), @scribe.lines(), (old self).settled_breaks())
 }
 
 // Has the next item begin a line.
 pub fn Fitter.push_break(edit self) {
   claim @held() == (old self).held() and @bars() == (old self).bars()
+  claim @breaks == broken(old @breaks)
 
+  @breaks = proof_only(broken(@breaks))
   if @waiting.is_empty() { @scribe.end_line() } else { @has_break = true }
 }
 
 // Finishes the last line. A measure that's still open ends as if at a single bar line.
 pub fn Fitter.finish(edit self) {
   claim @held() == (old self).held() and linked_items(@scribe.finished) == @held()
+  claim keeps_breaks(@scribe.lines(), @breaks)
   claim shows_bars(
     @scribe.style.signs,
     @scribe.handed_over + @scribe.finished,
@@ -143,6 +173,7 @@ fn write_measure(edit scribe: Scribe, entries: [Entry], bar: Bar?) {
   proved require scribe.open().allows_all(scribe.style.signs, entries)
   claim scribe.open() == (old scribe).open().after(entries)
   claim scribe.held() == (old scribe).held() + items_of(entries)
+  claim (old scribe).lines().is_prefix_of(scribe.lines())
   claim scribe.bars() == (old scribe).bars() + closed(no_bars(entries), bar)
   claim if (old scribe).can_hold((old scribe).span(entries), bar) {
     scribe.finished == old scribe.finished

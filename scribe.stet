@@ -13,7 +13,7 @@ import ./layout {
   links_are_joined, links_are_right, no_bars, opening_cells, own_cells, points_at, shows_bars,
   slur_cells, tie_cells,
 }
-import ./line { Line, Link, linked_items }
+import ./line { Line, Link, is_between_lines, linked_items }
 import ./music { Bar, Item, Marks }
 import ./phrasing { Entry, Open, items_of }
 import ./reading {
@@ -58,6 +58,8 @@ pub type Scribe {
     links_are_right(@style.signs, line) and first_note_is_marked(@style.signs, line)
   }
   claim every line in @finished { line.cells.size <= @style.width }
+  claim linked_items(@handed_over + @finished).size == @draft.earlier_bars.size
+  claim every method { (old self).lines().is_prefix_of(@lines()) }
 
   // There's always room to end the line.
   claim @draft.cells.size + (if @draft.is_in_measure { @style.signs.hyphen.size } else { 0 })
@@ -83,6 +85,9 @@ pub spec fn Scribe.held(self) -> [Item] { linked_items(@finished) + @draft.items
 
 // The bar line that was given with each item, from the start of the melody.
 pub spec fn Scribe.bars(self) -> [Bar?] { @draft.earlier_bars + @draft.bars }
+
+// All the lines that have been finished, from the start of the melody.
+pub spec fn Scribe.lines(self) -> [Line] { @handed_over + @finished }
 
 // How many cells the items would take if they were written out next.
 pub spec fn Scribe.span(self, entries: [Entry]) -> Int { @draft.context.span(@style, entries) }
@@ -217,6 +222,7 @@ pub fn Scribe.try_repeat(edit self, entries: [Entry], bar: Bar) -> Bool {
 pub fn Scribe.end_line(edit self) {
   claim @held() == (old self).held() and @draft.items() == []
   claim @draft.room(@style) == @style.width
+  claim is_between_lines(@lines(), @bars().size) and @finished.size <= (old @finished).size + 1
   claim @bars() == (old self).bars() and @draft.bars == [] and @open() == (old self).open()
 
   if @draft.links.is_empty() { return }
