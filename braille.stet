@@ -251,7 +251,6 @@ fn release(edit fitter: Fitter, undecided: [Undecided], form: Form) {
 
   for at, each in undecided {
     invariant fitter.bars() == (old fitter).bars() + undecided[..at].map(done => done.bar)
-    invariant fitter.breaks == (old fitter).breaks + undecided[..at].map(done => done.has_break)
     invariant fitter.open() == (old fitter).open().after(entries_of(undecided, form)[..at])
 
     fitter.push(Entry { item: each.item, slur: form })

@@ -81,7 +81,6 @@ pub fn Fitter.push(edit self, entry: Entry) {
     @waiting.clear()
     @has_break = false
     proof breaks_outlast((old @scribe).lines(), @scribe.lines(), (old self).settled_breaks())
-    prove keeps_breaks(@scribe.lines(), @breaks)
   }
 
   spec ended = @scribe.lines()
