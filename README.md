@@ -2,7 +2,8 @@
 A library, called from Rust, that turns a stream of melody notes into lines of braille music. You
 supply the sign tables and the interval rules, and push notes, rests and bar lines. It chooses the
 octave signs and accidentals, writes ties and slurs, abbreviates repeated measures and breaks the
-lines. Each finished line comes back with links from its cells to your notes.
+lines, both where you say and where they're full. Each finished line comes back with links from its
+cells to your notes.
 
 ## Try it
 Build the crate, and run the small caller in hosts/rust with a key (2 sharps) and a width (16 cells):
@@ -19,7 +20,7 @@ echo 'd4 f#4 a4 | d4 f#4 a4 | c5:4. b4:8 a4 | g4 e4 a3 | d4:2 r |]' |
 ```
 
 It takes `(` before a note to begin a slur, and after one `)` to end it and then `~` for a tie, as in
-`(c4 d4:2)~ d4`.
+`(c4 d4:2)~ d4`. The word `/` is a line break, as in `g4:2 e4 | d4:2 / d4 | g4:2.`.
 
 ## Use it
 Add `stet_braille = { path = "dist/rust" }` to your dependencies. This is
@@ -60,6 +61,10 @@ fn main() -> Result<(), Box<dyn std::error::Error>> {
 - **Push ties and slurs with `push_marked_note`.** Its `Marks` say whether the note `is_tied` to the
   next, `begins_slur` or `ends_slur`, and come back in `link.item.marks`. Ties and slurs may cross any
   bar line or line break. Lines wait while a slur may still be short, which is for up to three notes.
+- **End a line yourself with `push_break`,** after any note, rest or bar line. The next note or rest
+  begins a new line. Inside a measure, the line ends with the hyphen and the measure carries on, as do
+  ties and slurs. A break has no link, and its line may come back from a later call. It needs no signs
+  of its own, and one at the start, at the end or straight after another does nothing.
 - **The tables' `phrasing`** has the tie, the slur sign and the two brackets. It may be `None`.
 - **`Writer::new` refuses a style** whose signs or intervals a reader could confuse, or whose lines
   can't hold the widest note with a tie and a slur sign or bracket. With the standard signs that's 16
@@ -89,7 +94,8 @@ For any melody, and any tables, rules, key and width that `Writer::new` accepts:
   It doesn't follow a tie over a line break or a double bar. refusals.stet proves that it refuses a
   line with a needless sign, an unmarked first note, or a note parted from its signs.
 - **The first note on each line has an octave sign.**
-- **No line has more cells than the width.**
+- **No line has more cells than the width,** and none is empty.
+- **The first note or rest after a break that you push begins a line.**
 - **Each note and rest comes back in exactly one link,** unchanged and in order.
 - **A link points at all of its item's cells, side by side in one line,** and they're the right
   entries of your tables. In an abbreviated measure, all the links point at one repeat sign, and only
@@ -99,7 +105,11 @@ For any melody, and any tables, rules, key and width that `Writer::new` accepts:
   its signs. layout.stet states this and the links' cells, without the reader.
 - **`push_bar` keeps a measure on the current line if it fits there,** and abbreviates it if NOTES.md
   allows that and the repeat sign fits. That leaves out a measure that ends inside a slur whose form
-  is undecided. It's placed later by the same proved step, but when that happens is only tested.
+  is undecided. It's placed later by the same proved step, but when that happens is only tested. If
+  the measure has a break inside it, this is about the part after its last break.
+- **The notes of a measure before a break stay on the current line if they and the hyphen fit there.**
+  That's proved of the step that places them. Inside a slur that's undecided, when that step comes is
+  only tested.
 - **A note or a rest is refused exactly when it breaks the limits above** on ties and slurs, and then
   nothing has changed.
 - **`push_bar` is refused exactly when no note or rest has come since the last,** or since the start.
@@ -111,8 +121,8 @@ begins another and the next cell may not tell them apart. That last test is the 
 proved to be strict enough, and to pass all tables in which no sign begins another.
 
 ## What's only tested
-Generated melodies, with ties and slurs and without, are compared, cell for cell and link for link,
-with a plain model of NOTES.md (model.tests). They're written with the standard signs, and with
+Generated melodies, with and without ties, slurs and breaks, are compared, cell for cell and link for
+link, with a plain model of NOTES.md (model.tests). They're written with the standard signs, and with
 generated interval rules and signs of one to four cells. Separate readers who know the standard signs
 also read them back (proofreading.tests). These and the fixed cases are all that check:
 - That a measure which doesn't fit starts a new line, and where it's divided.
@@ -120,6 +130,8 @@ also read them back (proofreading.tests). These and the fixed cases are all that
 - Which slurs are short and which are long. Either form is proved to read back.
 - That lines keep coming if there are no bar lines, or under a slur or ties that never end.
 - That a melody without ties or slurs gives the same lines whether or not the tables have their signs.
+- That a melody without breaks gives the same lines as before there were breaks, and that a break
+  changes no slur's form.
 - That the standard tables are accepted, and which reason a refusal gives.
 
 The Rust caller is only tested too. It writes a million notes in about half a second.
