@@ -85,14 +85,14 @@ For any melody, and any tables, rules, key and width that `Writer::new` accepts:
   reader is in reading.stet. Lengths don't read back exactly: a whole note looks like a 16th, a half
   like a 32nd and so on, and no value sign is written to tell them apart.
 - **That reader gets every tie and slur,** on exactly the notes where you pushed it.
-- **A reader can start at any line,** and get the same notes and the ties from them without having seen
-  the lines before it, even in the middle of a divided measure. That leaves out slurs, since one that
-  began earlier isn't restated. That reader is in starting.stet.
-- **No sign is needless.** Without its accidental or its octave sign, the reader who starts at the top
-  would get a note wrong or be unsure of it. It's unsure of the octave at a new line and after a
-  double bar, and of an accidental from before a hyphen or one that a tie brought over a bar line.
-  It doesn't follow a tie over a line break or a double bar. refusals.stet proves that it refuses a
-  line with a needless sign, an unmarked first note, or a note parted from its signs.
+- **A reader can start at any line,** even in the middle of a divided measure, and get its notes, rests
+  and tie signs without the lines before it. That leaves out slurs, since one that began earlier isn't
+  restated. That reader is in starting.stet.
+- **No accidental or octave sign is needless.** Without it, the reader who starts at the top would get
+  the note wrong or be unsure of it. That reader forgets the octave and any tie at a new line and after
+  a double bar. It's also unsure of an accidental from before a hyphen, or one that a tie brought over
+  a bar line. refusals.stet proves that it's strict: it refuses a line with a needless sign, a first
+  note with no octave sign, or a note parted from its signs.
 - **The first note on each line has an octave sign.**
 - **No line has more cells than the width,** and none is empty.
 - **The first note or rest after a break that you push begins a line.**
@@ -103,17 +103,19 @@ For any melody, and any tables, rules, key and width that `Writer::new` accepts:
 - **Each bar line is shown where you pushed it, as the kind that you pushed.** Outside its links, a
   line has nothing else but a hyphen where a measure is divided. So a note is never separated from
   its signs. layout.stet states this and the links' cells, without the reader.
-- **`push_bar` keeps a measure on the current line if it fits there,** and abbreviates it if NOTES.md
-  allows that and the repeat sign fits. That leaves out a measure that ends inside a slur whose form
-  is undecided. It's placed later by the same proved step, but when that happens is only tested. If
-  the measure has a break inside it, this is about the part after its last break.
-- **The notes of a measure before a break stay on the current line if they and the hyphen fit there.**
-  That's proved of the step that places them. Inside a slur that's undecided, when that step comes is
-  only tested.
-- **A note or a rest is refused exactly when it breaks the limits above** on ties and slurs, and then
-  nothing has changed.
+- **A note or a rest whose octave and dots are in range is refused exactly when it breaks the limits
+  above** on ties and slurs. Then nothing has changed.
 - **`push_bar` is refused exactly when no note or rest has come since the last,** or since the start.
 - **No call panics.**
+
+Three rules for filling a line are proved in part:
+- **A measure stays on the current line if it fits there.**
+- **A measure is abbreviated if NOTES.md allows that and the repeat sign fits.**
+- **The notes of a measure before a break stay on the current line if they and the hyphen fit there.**
+
+Each is proved of the step that places the notes, given the line as that step finds it. It's only
+tested that the line wasn't ended too soon before then, and that notes which wait for a slur's form
+are placed at the right time.
 
 **`Writer::new` refuses a style only for a reason:** the rules leave some letter unmarked in two
 octaves, the widest note or rest wouldn't fit with the widest ending, a sign is empty, or one sign
@@ -125,6 +127,7 @@ Generated melodies, with and without ties, slurs and breaks, are compared, cell 
 link, with a plain model of NOTES.md (model.tests). They're written with the standard signs, and with
 generated interval rules and signs of one to four cells. Separate readers who know the standard signs
 also read them back (proofreading.tests). These and the fixed cases are all that check:
+- That no line ends sooner than NOTES.md says.
 - That a measure which doesn't fit starts a new line, and where it's divided.
 - That a measure is written out when NOTES.md says so, and how `finish` places an open one.
 - Which slurs are short and which are long. Either form is proved to read back.
