@@ -1,7 +1,7 @@
 use std::io::Write;
 use std::process::{Command, Stdio};
 
-/// Returns what the command printed, or its complaint if it failed.
+/// Returns what the command printed, or its complaint if it failed. A failure prints no lines.
 fn run(args: &[&str], melody: &str) -> Result<String, String> {
     let mut child = Command::new(env!("CARGO_BIN_EXE_transcribe"))
         .args(args)
@@ -12,6 +12,7 @@ fn run(args: &[&str], melody: &str) -> Result<String, String> {
         .unwrap();
     child.stdin.take().unwrap().write_all(melody.as_bytes()).unwrap();
     let output = child.wait_with_output().unwrap();
+    assert!(output.status.success() || output.stdout.is_empty());
     match output.status.success() {
         true => Ok(String::from_utf8(output.stdout).unwrap()),
         false => Err(String::from_utf8(output.stderr).unwrap()),
@@ -29,8 +30,12 @@ fn a_tune_is_printed_under_its_key_signature() {
 #[test]
 fn a_bad_word_is_named() {
     assert_eq!(
+        run(&["0", "40"], "c4 d4 /| e4").unwrap_err(),
+        "transcribe: word 3 (/|): not a note, a rest, a bar line or a break\n"
+    );
+    assert_eq!(
         run(&["0", "40"], "c4 h4").unwrap_err(),
-        "transcribe: word 2 (h4): not a note, a rest or a bar line\n"
+        "transcribe: word 2 (h4): not a note, a rest, a bar line or a break\n"
     );
     assert_eq!(
         run(&["0", "40"], "c4 | |").unwrap_err(),
@@ -51,9 +56,9 @@ fn a_bad_mark_is_named() {
         ("(c4 (d4", "2 ((d4): a slur can't begin while another is open"),
         ("c4)", "1 (c4)): there's no slur to end"),
         ("(c4)", "1 ((c4)): a note can't both begin and end a slur"),
-        ("(c4 d4~)", "2 (d4~)): not a note, a rest or a bar line"),
-        ("(r", "1 ((r): not a note, a rest or a bar line"),
-        ("r:2~", "1 (r:2~): not a note, a rest or a bar line"),
+        ("(c4 d4~)", "2 (d4~)): not a note, a rest, a bar line or a break"),
+        ("(r", "1 ((r): not a note, a rest, a bar line or a break"),
+        ("r:2~", "1 (r:2~): not a note, a rest, a bar line or a break"),
     ] {
         let expected = format!("transcribe: word {complaint}\n");
         assert_eq!(run(&["0", "40"], melody).unwrap_err(), expected);
