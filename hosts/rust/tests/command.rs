@@ -1,5 +1,9 @@
+use std::collections::BTreeSet;
 use std::io::Write;
 use std::process::{Command, Stdio};
+use transcribe::score::{parse_event, Event};
+use transcribe::tables::standard_style;
+use transcribe::transcribe;
 
 /// Returns what the command printed, or its complaint if it failed. A failure prints no lines.
 fn run(args: &[&str], melody: &str) -> Result<String, String> {
@@ -41,6 +45,32 @@ fn a_bad_word_is_named() {
         run(&["0", "40"], "c4 | |").unwrap_err(),
         "transcribe: word 3 (|): a bar line has to come after a note or a rest\n"
     );
+}
+
+/// What a user calls the word. There's no `_` arm, so a new kind of word has to be named here.
+fn kind(event: Event) -> &'static str {
+    match event {
+        Event::Note(..) => "a note",
+        Event::Rest(_) => "a rest",
+        Event::Bar(_) => "a bar line",
+        Event::Break => "a break",
+    }
+}
+
+#[test]
+fn the_complaint_about_any_bad_word_lists_just_the_kinds_that_are_taken() {
+    // Every word of up to two printable characters, which is enough to make one of each kind.
+    let chars = || '!'..='~';
+    let pairs = chars().flat_map(|first| chars().map(move |second| format!("{first}{second}")));
+    let words: Vec<String> = chars().map(String::from).chain(pairs).collect();
+    let taken: BTreeSet<_> = words.iter().filter_map(|word| parse_event(word)).map(kind).collect();
+
+    let style = standard_style(0, 40);
+    for word in words.iter().filter(|word| parse_event(word).is_none()) {
+        let complaint = transcribe(&style, word).unwrap_err().to_string().replace(" or ", ", ");
+        let listed = complaint.strip_prefix(&format!("word 1 ({word}): not ")).unwrap();
+        assert_eq!(listed.split(", ").collect::<BTreeSet<_>>(), taken, "{word}");
+    }
 }
 
 #[test]
