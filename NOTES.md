@@ -83,3 +83,7 @@ None.
 - A break at the start, after the last bar line, or straight after another does nothing. No line is
   empty.
 - A break is never refused, and doesn't change what else is. It still holds after a refused push.
+
+**The small caller**
+- It stops at the first bad word, prints no lines, and gives the word's number and text. Of one that it
+  can't read, it says `not a note, a rest, a bar line or a break`.

@@ -19,7 +19,7 @@ pub fn transcribe(style: &Style, melody: &str) -> Result<Vec<Line>, Box<dyn Erro
 }
 
 fn push(writer: &mut Writer, id: u64, word: &str) -> Result<Vec<Line>, Box<dyn Error>> {
-    Ok(match parse_event(word).ok_or("not a note, a rest or a bar line")? {
+    Ok(match parse_event(word).ok_or("not a note, a rest, a bar line or a break")? {
         Event::Note(pitch, length, marks) => {
             writer.push_marked_note(id, &pitch, &length, &marks)?
         }
