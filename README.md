@@ -65,6 +65,8 @@ fn main() -> Result<(), Box<dyn std::error::Error>> {
   begins a new line. Inside a measure, the line ends with the hyphen and the measure carries on, as do
   ties and slurs. A break has no link, and its line may come back from a later call. It needs no signs
   of its own, and one at the start, at the end or straight after another does nothing.
+- **For lines that end only at your breaks, use a width of `1 << 56`.** That's 2^56, or
+  72057594037927936, and is the limit. Any larger width, such as `usize::MAX`, is refused.
 - **The tables' `phrasing`** has the tie, the slur sign and the two brackets. It may be `None`.
 - **`Writer::new` refuses a style** whose signs or intervals a reader could confuse, or whose lines
   can't hold the widest note with a tie and a slur sign or bracket. With the standard signs that's 16
@@ -127,7 +129,7 @@ Generated melodies, with and without ties, slurs and breaks, are compared, cell 
 link, with a plain model of NOTES.md (model.tests). They're written with the standard signs, and with
 generated interval rules and signs of one to four cells. Separate readers who know the standard signs
 also read them back (proofreading.tests). These and the fixed cases are all that check:
-- That no line ends sooner than NOTES.md says.
+- That no line ends sooner than NOTES.md says, and so that at a width of 2^56 they end only at breaks.
 - That a measure which doesn't fit starts a new line, and where it's divided.
 - That a measure is written out when NOTES.md says so, and how `finish` places an open one.
 - Which slurs are short and which are long. Either form is proved to read back.
@@ -142,3 +144,8 @@ The Rust caller is only tested too. It writes a million notes in about half a se
 ## What's checked at run time
 An octave, a count of dots, a key and a width are checked against their ranges as each call comes in
 from Rust.
+
+The reason for refusing a width above 2^56 gives that limit, as `1 << 56`. **It quotes a width of 2^63
+(9223372036854775808) or more as a negative number,** which is your width minus 2^64. So `usize::MAX`
+gets `style.width: -1 isn't a Size, where 0 <= it <= 1 << 56`. That check is Stet's own, and comes
+before the library's code runs. It can't be reworded while a width is a `usize`.

@@ -250,3 +250,17 @@ test "a line ends at each break, and has a hyphen only if its measure goes on" (
 
   expect done == events.size
 }
+
+test "at the largest width, a line ends only at a break" (
+  melody: Melody,
+  key: Key,
+  breaks: List<Break>,
+) {
+  style = phrased_style(1 << 56, key)
+  events = with_breaks(melody.events(style), breaks[..each(0, breaks.size)])
+  var done = 0
+  for line in transcribe(style, events) {
+    done += line.links.size
+    expect done == events.size or events[done - 1].breaks is not none
+  }
+}

@@ -11,7 +11,7 @@ pub data Style {
   intervals: IntervalRules,
   // The lines don't show the key, so put its signature in the piece's heading.
   key: Key,
-  // The most cells that a line may have.
+  // The most cells that a line may have. For lines that end only at breaks, use the limit, 2^56.
   width: Size,
 }
 

@@ -36,6 +36,30 @@ fn a_bad_style_is_refused_with_its_reason() {
 }
 
 #[test]
+fn the_widest_line_ends_at_a_break() {
+    let lines = transcribe(&standard_style(0, 1 << 56), "c4 d4 / e4 |]").unwrap();
+    let cells: Vec<_> = lines.iter().map(|line| &line.cells).collect();
+    assert_eq!(cells, [b"\"?:\"", b"\"$<K"]);
+}
+
+#[test]
+fn a_width_out_of_range_is_refused_with_the_limit() {
+    let reason = |width: usize| Writer::new(&standard_style(0, width)).unwrap_err().to_string();
+    assert_eq!(reason(15), "a line needs at least 16 cells with these signs");
+
+    // README.md says which widths are quoted as negative. If Stet stops doing that, take it out.
+    for (width, quoted) in [
+        (72057594037927937, "72057594037927937"),
+        (9223372036854775807, "9223372036854775807"),
+        (9223372036854775808, "-9223372036854775808"),
+        (18446744073709551615, "-1"),
+    ] {
+        let expected = format!("style.width: {quoted} isn't a Size, where 0 <= it <= 1 << 56");
+        assert!(reason(width).ends_with(&expected), "{}", reason(width));
+    }
+}
+
+#[test]
 fn a_refused_push_leaves_the_writer_as_it_was() {
     let mut writer = Writer::new(&standard_style(0, 40)).unwrap();
     assert!(matches!(writer.push_bar(Bar::Single), Err(stet::Error::Failed(EmptyMeasure { .. }))));
