@@ -1,8 +1,5 @@
 # Notes
 
-## Open questions
-None.
-
 ## Rules that must always hold
 1. Reading the lines under the same tables gives back every pitch exactly, from the top or from any
    line.
@@ -16,12 +13,11 @@ None.
 8. Reading the lines gives back every tie and slur, on exactly the notes where I pushed it.
 9. A melody without ties or slurs gives the same lines whether or not the tables have their signs.
 10. The first note or rest after a break that I push always begins a line.
-11. A melody without breaks gives the same lines as it did before there were breaks.
 
 ## Other rules
-**Tables**
-- One sign may begin another only if the very next cell, or the end of the line, tells them apart.
-  Tables that would need a reader to look further ahead are refused.
+**Signs**
+- A note's signs are in this order: opening bracket, accidental, octave sign, note, dots, slur sign or
+  closing bracket, tie.
 - There are no signs for tuplets, breves, print repeats or measure numbers.
 
 **Ties and slurs**
@@ -30,23 +26,21 @@ None.
   slur sign. Tied notes each count.
 - Any other slur is long, with the opening bracket before its first note and the closing bracket after
   its last. One that's left open is long, and has no closing bracket.
-- A note's signs are in this order: opening bracket, accidental, octave sign, note, dots, slur sign or
-  closing bracket, tie. None is restated on the next line.
+- Where a line ends, at a break or because it's full, a slur keeps its form, and no tie or slur is
+  restated on the next line.
 
 **Octave signs**
-- An interval is counted by letters from the note before, across any rests. An octave or more is
-  always marked, and so is the first note after a double bar. A tie makes no difference.
+- An interval is counted by letters from the note before, across any rests, whether or not the notes
+  are tied. An octave or more is always marked, and so is the first note after a double bar.
 
 **Accidentals**
 - One lasts to the end of its measure, for that letter in that octave only.
-- If a measure is divided while one that departs from the key is in force, the next note of that
-  letter and octave gets a sign, whichever way it goes. That counts as needed, since it lets a reader
-  start at any line. One that only went back to the key isn't written again.
 - A note that a tie reaches has none, unless it begins a line or follows a double bar. There it's
   spelled as if untied.
-- If such a note brought a pitch that departs from the key over a bar line without a sign, the
-  measure's next note of that letter and octave that no tie reaches gets a sign, whichever way it
-  goes. That counts as needed too.
+- A pitch that departs from the key is in doubt if it's in force where its measure is divided, at a
+  break or for want of room, or if a tie brings it over a bar line without a sign. The measure's next
+  note of that letter and octave, unless a tie spares it, then gets a sign whichever way it goes. That
+  counts as needed. An accidental that only went back to the key isn't written again.
 - A change of key is written with accidentals, or by starting a new writer.
 
 **Repeats**
@@ -56,33 +50,21 @@ None.
   double bar, if it has a break inside it, if the one before isn't wholly on the same line, or if a
   slur enters or leaves either. So no line begins with a repeat sign.
 - A tie into a measure or out of it isn't compared: the sign stands for the pitches as they sounded.
-- A tie out of it is written after the repeat sign, on the same line, and only the last note's link
-  covers both. That tie counts on both sides in judging which is shorter.
+  A tie out of it is written after the repeat sign, on the same line, and counts on both sides in
+  judging which is shorter.
 
 **Lines**
-- A single bar line is a space, or a line break. A double bar stays with the sign before it, and
+- A single bar line is a space, or the end of a line. A double bar stays with the sign before it, and
   always ends its measure.
-- A measure that doesn't fit starts a new line. If it doesn't fit there, it's divided after as many
-  notes as fit, with a hyphen. The rest of it is divided again only if it doesn't fit on its line.
+- A measure that doesn't fit starts a new line. If it has a break inside it, only the notes up to its
+  first break, and the hyphen, have to fit.
+- What doesn't fit on a line of its own is divided after as many notes as fit, with a hyphen. The rest
+  is divided again only if it doesn't fit on its line.
+- If the last measure has no bar line, `finish` ends it as a single bar line would.
+- A break between a measure's last note or rest and its bar line, or `finish`, counts as one after
+  that bar line. So there's no hyphen, and the measure may still be abbreviated.
 - Lines aren't padded or indented, and an empty melody has none.
-- Lines may wait while a slur's form is undecided. They keep coming back even if there are no bar
-  lines, and under a slur or a chain of ties that never ends.
-- `finish` ends an open measure as a single bar line would.
 - The lengths in a measure aren't checked against a meter.
-
-**Breaks that I push**
-- After a bar line, the line simply ends. Inside a measure, it ends with the hyphen, and the measure
-  carries on as any divided measure does, with the same rules for accidentals.
-- A break between a measure's last note or rest and its bar line counts as one after that bar line.
-  So there's no hyphen, and the measure may still be abbreviated. The same goes for one just before
-  `finish`.
-- The notes of a measure up to its first break stay on the current line if they and the hyphen fit
-  there, even if the whole measure wouldn't. Otherwise they start a new line. Lines that grow too
-  long between breaks are broken as above.
-- Ties and slurs cross a break as they do the end of any line. It doesn't change a slur's form.
-- A break at the start, after the last bar line, or straight after another does nothing. No line is
-  empty.
-- A break is never refused, and doesn't change what else is. It still holds after a refused push.
 
 **The small caller**
 - It stops at the first bad word, prints no lines, and gives the word's number and text. Of one that it
