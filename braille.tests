@@ -29,6 +29,10 @@ test "a tune is written as a transcriber would" {
   expect braille(ode, standard_style(key: 2)) == [`"]]\[ [\]$ ::$] ]'FP<K`]
 }
 
+test "octaves and intervals go by the letter, and not by the sound" {
+  expect phrased("b#3 cb4 b#3 c4 b4") == [`%_W<?W*?"W`]
+}
+
 test "an empty melody has no lines" { expect braille("") == [] }
 
 test "a measure that doesn't fit moves to the next line, where it gets an octave sign" {
@@ -95,6 +99,12 @@ test "a repeat sign doesn't refer to another line or another section" {
   expect braille("c4 d4 || c4 d4") == [`"?:<K' "?:`]
   expect braille("{"c4 ".repeat(10)} d4 e4 | d4 e4", standard_style(12))
     == [`"??????????"`, `":$ :$`]
+}
+
+test "a repeat sign needs room for its double bar" {
+  melody = "c4 d4 e4 | ".repeat(5) + "c4 d4 e4 ||"
+  expect phrased(melody, 17) == [`"?:$ 7 7 7 7 7<K'`]
+  expect phrased(melody, 16) == [`"?:$ 7 7 7 7`, `"?:$<K'`]
 }
 
 test "lines come back as the melody goes on, even with no bar lines" {
@@ -284,6 +294,10 @@ test "ties and slurs cross a break, and a slur keeps its form" {
   expect phrased("(c4 / d4 /") == [`;B"?"`, `":`]
 }
 
+test "a rest after a break makes the slur long, and may have a line to itself" {
+  expect phrased("(c4 / r | / d4) e4") == [`;B"?"`, "V", `":^2$`]
+}
+
 test "a measure with a break inside it isn't abbreviated, nor is the next" {
   expect phrased("c4 e4 g4 | c4 e4 g4 | / c4 e4 g4 | c4 / e4 g4 | c4 e4 g4")
     == [`"?$\ 7`, `"?$\ ?"`, `"$\ ?$\`]
@@ -303,6 +317,12 @@ test "a line that grows too long between breaks is divided, with no signs for ti
     expect braille("c4 / {"d4 ".repeat(count)} / e4", standard_style(12))
       == [`"?"`, `"::::::::::"`, `"` + ":".repeat(count - 10) + `"`, `"$`]
   }
+}
+
+test "a measure between two breaks may take several lines" {
+  full_line = `"$$$$$$$$$$$$$$"`
+  expect phrased("c4 d4 | / {"e4 ".repeat(30)} / f4", 16)
+    == [`"?:`, full_line, full_line, `"$$"`, `"]`]
 }
 
 test "a break at the start, at the end or after another does nothing, and none has a link" {

@@ -32,6 +32,26 @@ fn a_tune_is_printed_under_its_key_signature() {
 }
 
 #[test]
+fn a_signature_spells_out_three_flats_and_counts_seven_sharps() {
+    assert_eq!(run(&["7", "40"], "c#4 c4").unwrap(), "⠼⠛⠩\n⠐⠹⠡⠹  words 1-2\n");
+    assert_eq!(run(&["-3", "40"], "eb4 e4").unwrap(), "⠣⠣⠣\n⠐⠫⠡⠫  words 1-2\n");
+}
+
+#[test]
+fn the_other_values_double_accidentals_and_the_thin_double_bar_are_read() {
+    let melody = "c4:1 d4:16 r:32 ebb4:64 f##4:128. || r g4";
+    assert_eq!(run(&["0", "40"], melody).unwrap(), "⠐⠽⠵⠥⠣⠣⠫⠩⠩⠛⠄⠣⠅⠄⠀⠧⠐⠳  words 1-8\n");
+}
+
+#[test]
+fn bad_arguments_get_the_usage() {
+    let usage = "usage: transcribe KEY WIDTH < MELODY (KEY counts sharps, or flats if negative)";
+    for args in [&["0"][..], &["x", "40"], &["0", "-1"]] {
+        assert_eq!(run(args, "").unwrap_err(), format!("transcribe: {usage}\n"));
+    }
+}
+
+#[test]
 fn a_bad_word_is_named() {
     assert_eq!(
         run(&["0", "40"], "c4 d4 /| e4").unwrap_err(),
@@ -45,6 +65,16 @@ fn a_bad_word_is_named() {
         run(&["0", "40"], "c4 | |").unwrap_err(),
         "transcribe: word 3 (|): a bar line has to come after a note or a rest\n"
     );
+}
+
+#[test]
+fn a_bar_line_or_a_break_takes_no_value_and_a_colon_needs_a_real_one() {
+    for word in ["|:4", "/:4", "r:", "r:3", "d4:"] {
+        assert_eq!(
+            run(&["0", "40"], &format!("c4 {word}")).unwrap_err(),
+            format!("transcribe: word 2 ({word}): not a note, a rest, a bar line or a break\n")
+        );
+    }
 }
 
 /// What a user calls the word. There's no `_` arm, so a new kind of word has to be named here.
