@@ -102,6 +102,18 @@ pub spec fn is_last_measure(bars: [Bar?], start: Int) -> Bool {
     and every at in start..bars.size - 1 { bars[at] is none }
 }
 
+// The entries are the links' items over again, whatever their ids and any tie from the last.
+pub spec fn is_same_music(links: [Link], entries: [Entry]) -> Bool {
+  links.size == entries.size and every at, entry in entries {
+    earlier = links[at].item
+    earlier.pitch == entry.item.pitch
+      and earlier.length == entry.item.length
+      and earlier.marks.begins_slur == entry.item.marks.begins_slur
+      and earlier.marks.ends_slur == entry.item.marks.ends_slur
+      and (earlier.marks.is_tied == entry.item.marks.is_tied or at == entries.size - 1)
+  }
+}
+
 pub spec fn is_written_out(tables: SignTables, cells: [Cell], link: Link) -> Bool {
   opaque
 

@@ -9,9 +9,9 @@ import ./accidentals { Accidentals }
 import ./context { Context, trailing_signs, trailing_tie }
 import ./layout {
   bar_cells, closed, dot_cells, ending_cells, ends_in, first_note_is_marked, has_octave_sign,
-  is_abbreviated, is_joined, is_last_measure, is_open, is_written_out, line_shows_bars,
-  links_are_joined, links_are_right, no_bars, opening_cells, own_cells, points_at, shows_bars,
-  slur_cells, tie_cells,
+  is_abbreviated, is_joined, is_last_measure, is_open, is_same_music, is_written_out,
+  line_shows_bars, links_are_joined, links_are_right, no_bars, opening_cells, own_cells, points_at,
+  shows_bars, slur_cells, tie_cells,
 }
 import ./line { Line, Link, is_between_lines, linked_items }
 import ./music { Bar, Item, Marks }
@@ -19,6 +19,7 @@ import ./phrasing { Entry, Open, items_of }
 import ./reading {
   Reader, Sound, octave_sign_is_left_out_when_implied, proofread, reads_back, sound_of, with_marks,
 }
+import ./repeats { repeat_size, should_abbreviate }
 import ./signs { Cell, Sign, SignTables, are_in_order, shape_of, spelled_in_two }
 import ./splitting { split_undoes_spelling }
 import ./style { BadStyle, Style }
@@ -116,17 +117,6 @@ pub spec fn Scribe.may_abbreviate(self, entries: [Entry], bar: Bar) -> Bool {
     and @can_hold(size, bar)
 }
 
-spec fn is_same_music(links: [Link], entries: [Entry]) -> Bool {
-  links.size == entries.size and every at, entry in entries {
-    earlier = links[at].item
-    earlier.pitch == entry.item.pitch
-      and earlier.length == entry.item.length
-      and earlier.marks.begins_slur == entry.item.marks.begins_slur
-      and earlier.marks.ends_slur == entry.item.marks.ends_slur
-      and (earlier.marks.is_tied == entry.item.marks.is_tied or at == entries.size - 1)
-  }
-}
-
 // The latest item is on this line, as a repeat sign.
 pub spec fn Scribe.ends_abbreviated(self) -> Bool {
   @draft.links.last() is some(link) and is_abbreviated(@style.signs, @draft.cells, link)
@@ -199,19 +189,10 @@ pub fn Scribe.try_repeat(edit self, entries: [Entry], bar: Bar) -> Bool {
   claim result == (old self).may_abbreviate(entries, bar)
   claim @finished == old @finished and if result { @ends_abbreviated() }
 
-  last = entries.last() else return false
-  if not @draft.is_repeated_by(entries) { return false }
-
-  // No slur may enter or leave either measure. Their marks match, so one that entered the earlier
-  // measure would enter this one too.
-  if @open().slur is not none or last.leaves_open().slur is not none { return false }
-
-  size = repeat_size(@style.signs, last)
-  if size + bar_size(@style.signs, bar) > @draft.room(@style) { return false }
-
-  // Rests are always written out, and so is a measure that the sign wouldn't shorten.
-  if entries.all(entry => entry.item.pitch is none) { return false }
-  if @draft.context.fits(@style, entries, size) { return false }
+  room = @draft.room(@style) - bar_size(@style.signs, bar)
+  if not should_abbreviate(@style, @draft.context, @draft.repeatable_measure(), entries, room) {
+    return false
+  }
 
   @draft.write_repeat(@style, entries)
   @draft.end_measure(@style, bar)
@@ -253,26 +234,10 @@ fn Draft.room(self, style: Style) -> Int {
 
 fn Draft.needs_space(self) -> Bool { not @is_in_measure and not @cells.is_empty() }
 
-fn Draft.is_repeated_by(self, entries: [Entry]) -> Bool {
-  claim result
-    == (not @is_in_measure
-      and @measure_start is some(start)
-      and start <= @links.size
-      and is_same_music(@links[start..], entries))
-
-  start = @measure_start else return false
-  if @is_in_measure or @links.size - start != entries.size { return false }
-  for at, entry in entries {
-    earlier = @links[start + at].item
-    item = entry.item
-    if item.pitch != earlier.pitch or item.length != earlier.length { return false }
-
-    // A tie out of the measure is written after the repeat sign, and isn't compared.
-    is_tied = if at == entries.size - 1 { item.marks.is_tied } else { earlier.marks.is_tied }
-    if item.marks != Marks { ..earlier.marks, is_tied } { return false }
-  }
-
-  true
+// The links of the measure that a repeat sign would refer to if it came next.
+fn Draft.repeatable_measure(self) -> [Link]? {
+  if @is_in_measure { return none }
+  @links.slice(try @measure_start, @links.size)
 }
 
 fn Draft.begin_measure(edit self, style: Style) {
@@ -323,10 +288,8 @@ fn Draft.write(edit self, style: Style, entry: Entry) {
 
 // The measure ends on the same note as the one before, so only its tie can change the context.
 fn Draft.write_repeat(edit self, style: Style, entries: [Entry]) {
-  proved require style.is_valid(),
-    @is_sound(style),
-    @is_repeated_by(entries),
-    not entries.is_empty()
+  proved require style.is_valid(), @is_sound(style), not entries.is_empty()
+  proved require @repeatable_measure() is some(links) and is_same_music(links, entries)
   proved require @is_linked(style.signs), @is_barred(style.signs)
   proved require @context.open.allows_all(style.signs, entries)
   proved require @context.open.slur is none, @context.open.after(entries).slur is none
@@ -443,11 +406,6 @@ table sign_of(bar: Bar) -> Sign? {
   :single    => none
   :sectional => some(:sectional_bar)
   :final     => some(:final_bar)
-}
-
-// The repeat sign, and the tie after it if the measure's last item has one.
-fn repeat_size(tables: SignTables, last: Entry) -> Int {
-  tables.repeat.size + if last.item.marks.is_tied { tables.cells(:tie).size } else { 0 }
 }
 
 fn bar_size(tables: SignTables, bar: Bar) -> Size {
