@@ -1,7 +1,7 @@
-// Why a scribe's lines read back. A reader follows the draft, sign by sign, and the two always
+// Why a draft's cells read back. A reader follows the draft, sign by sign, and the two always
 // agree.
 
-part of scribe
+part of draft
 
 // The reader who has read the earlier lines, and this one so far.
 spec fn Draft.reader(self, style: Style) -> Reader? {
@@ -46,7 +46,7 @@ spec fn Draft.remembers_last_note(self) -> Bool {
 }
 
 // It's also at a place where the line may end.
-spec fn Draft.is_sound(self, style: Style) -> Bool {
+pub spec fn Draft.is_sound(self, style: Style) -> Bool {
   @is_followed(style) and match @signs.last() {
     none => @links.is_empty()
     some(:note(_, _) | :rest(_) | :dot | :slur | :closing_bracket | :tie) => not @links.is_empty()
@@ -55,7 +55,7 @@ spec fn Draft.is_sound(self, style: Style) -> Bool {
   }
 }
 
-spec fn Draft.ends_with_item(self) -> Bool {
+pub spec fn Draft.ends_with_item(self) -> Bool {
   not @links.is_empty()
     and @signs.last()
       is some(:note(_, _) | :rest(_) | :dot | :slur | :closing_bracket | :tie | :repeat)
