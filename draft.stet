@@ -40,6 +40,21 @@ pub type Draft {
   pub readonly earlier_bars: ProofOnly<List<Bar?>> = proof_only([]),
 }
 
+// A good draft, which may take another item or end its line. Every pub method leaves it so.
+pub spec fn Draft.is_valid(self, style: Style) -> Bool {
+  @is_consistent(style) and @may_end_line() and @has_bar_after_any_repeat(style.signs)
+}
+
+// The cells, the links, the bar lines and the context all describe the same music. That much also
+// holds between a repeat sign and its bar line, where the line can't end or take an item.
+pub spec fn Draft.is_consistent(self, style: Style) -> Bool {
+  style.is_valid()
+    and @agrees_with_reader(style)
+    and @has_right_links(style.signs)
+    and @has_right_bars(style.signs)
+    and @has_right_measure_start()
+}
+
 pub fn Draft.new() -> Draft { Draft {} }
 
 pub spec fn Draft.items(self) -> [Item] { @links.map(link => link.item) }
@@ -61,29 +76,10 @@ pub fn Draft.repeatable_measure(self) -> [Link]? {
   @links.slice(try @measure_start, @links.size)
 }
 
-fn Draft.begin_measure(edit self, style: Style) {
-  proved require style.is_valid(), @is_sound(style), not @is_in_measure
-  claim @is_followed(style)
-  claim @cells == old @cells + if (old @cells).is_empty() { [] } else { style.signs.space }
-  claim @room(style) == (old self).room(style)
-  claim @signs.is_empty() or @signs.last() == :space
-  claim if old @measure_start is some(start) {
-    not @signs.is_empty() and @reader(style) is some(reader) and reader.repeat_start == start
-  }
-
-  if @needs_space() { @put(style.signs, :space) }
-  @measure_start = @links.size
-  @is_in_measure = true
-}
-
 pub fn Draft.write(edit self, style: Style, entry: Entry) {
-  proved require style.is_valid(), @is_sound(style), @is_linked(style.signs)
-  proved require @is_barred(style.signs), @may_go_on(style.signs)
-  proved require @context.open.allows(style.signs, entry)
-  claim @is_barred(style.signs) and @may_go_on(style.signs) and @bars == old @bars + [none]
-  claim if (old self).knows_measure() { @knows_measure() }
-  claim @is_linked(style.signs)
-  claim @is_sound(style) and @ends_with_item() and @earlier == old @earlier
+  proved require @is_valid(style), @context.open.allows(style.signs, entry)
+  claim @is_valid(style) and @ends_with_item()
+  claim @bars == old @bars + [none] and @earlier == old @earlier
   claim @room(style) == (old self).room(style) - (old @context).size_of(style, entry)
   claim @context == (old @context).after(style, entry) and @is_in_measure
   claim @items() == (old self).items() + [entry.item]
@@ -107,21 +103,20 @@ pub fn Draft.write(edit self, style: Style, entry: Entry) {
   proof joins_outlast(style.signs, (old self).line(), @cells, old @bars)
 }
 
-// The measure ends on the same note as the one before, so only its tie can change the context.
-pub fn Draft.write_repeat(edit self, style: Style, entries: [Entry]) {
-  proved require style.is_valid(), @is_sound(style), not entries.is_empty()
+// Writes a whole measure as the repeat sign, and then its bar line.
+pub fn Draft.write_repeat(edit self, style: Style, entries: [Entry], bar: Bar) {
+  proved require @is_valid(style), not entries.is_empty()
   proved require @repeatable_measure() is some(links) and is_same_music(links, entries)
-  proved require @is_linked(style.signs), @is_barred(style.signs)
   proved require @context.open.allows_all(style.signs, entries)
   proved require @context.open.slur is none, @context.open.after(entries).slur is none
+  claim @is_valid(style) and not @is_in_measure
   claim @context.open == (old @context).open.after(entries)
-  claim @is_barred(style.signs) and @bars == old @bars + no_bars(entries)
-  claim if (old self).knows_measure() { @knows_measure() }
+  claim @bars == old @bars + closed(no_bars(entries), bar)
   claim is_abbreviated(style.signs, @cells, @links[@links.size - 1])
-  claim @is_linked(style.signs)
-  claim @is_followed(style) and @ends_with_item() and @is_in_measure
   claim @items() == (old self).items() + items_of(entries)
-  claim @room(style) == (old self).room(style) - repeat_size(style.signs, entries[entries.size - 1])
+
+  spec size = repeat_size(style.signs, entries[entries.size - 1]) + bar_size(style.signs, bar)
+  claim style.width - @cells.size == (old self).room(style) - size
 
   @begin_measure(style)
   spec before = self
@@ -140,6 +135,7 @@ pub fn Draft.write_repeat(edit self, style: Style, entries: [Entry]) {
     @links[@links.size - 1].end = @cells.size
   }
 
+  // The measure ends on the same note as the one before, so only its tie can change the context.
   @context.open = last.leaves_open()
   @bars = proof_only(@bars + no_bars(entries))
   proof repeat_is_followed(style, before, self, entries)
@@ -152,16 +148,15 @@ pub fn Draft.write_repeat(edit self, style: Style, entries: [Entry]) {
     == before.links.first_where(link => link.item.pitch is not none)
   proof joins_outlast(style.signs, (old self).line(), @cells, old @bars)
   proof links_outlast(style.signs, old @cells, @cells, old @links)
+  @end_measure(style, bar)
 }
 
+// This alone needs less than a valid draft, since it's also what follows a repeat sign.
 pub fn Draft.end_measure(edit self, style: Style, bar: Bar) {
-  proved require style.is_valid(), @is_followed(style), @is_in_measure, @ends_with_item()
-  proved require @is_linked(style.signs), @is_barred(style.signs)
-  claim @is_barred(style.signs) and @bars == closed(old @bars, bar)
-  claim if (old self).knows_measure() { @knows_measure() }
+  proved require @is_consistent(style), @is_in_measure, @ends_with_item()
+  claim @is_valid(style) and not @is_in_measure
+  claim @bars == closed(old @bars, bar)
   claim (old @cells).is_prefix_of(@cells) and @context.open == (old @context).open
-  claim @is_linked(style.signs)
-  claim @is_sound(style) and not @is_in_measure
   claim @cells.size == (old @cells).size + bar_size(style.signs, bar)
 
   if sign_of(bar) is some(sign) {
@@ -181,14 +176,11 @@ pub fn Draft.end_measure(edit self, style: Style, bar: Bar) {
 
 // Returns the line, and starts the next.
 pub fn Draft.end_line(edit self, style: Style) -> Line {
-  proved require style.is_valid(), @is_sound(style), not @links.is_empty()
-  proved require @is_linked(style.signs), @is_barred(style.signs), @may_go_on(style.signs)
+  proved require @is_valid(style), not @links.is_empty()
+  claim @is_valid(style) and @earlier == old @earlier + [result]
   claim line_shows_bars(style.signs, result, old @bars) and result.links == old @links
+  claim links_are_right(style.signs, result) and first_note_is_marked(style.signs, result)
   claim @bars == [] and @earlier_bars == old @earlier_bars + old @bars
-  claim @is_linked(style.signs)
-  claim links_are_right(style.signs, result)
-  claim first_note_is_marked(style.signs, result)
-  claim @is_sound(style) and @earlier == old @earlier + [result]
   claim @context.open == (old @context).open
 
   if @is_in_measure { @put(style.signs, :hyphen) }
@@ -215,6 +207,22 @@ pub fn Draft.end_line(edit self, style: Style) -> Line {
   @earlier_bars = proof_only(@earlier_bars + @bars)
   @bars = proof_only([])
   line
+}
+
+// The draft isn't valid again until the caller has added an item or a repeat sign.
+fn Draft.begin_measure(edit self, style: Style) {
+  proved require @is_valid(style), not @is_in_measure
+  claim @agrees_with_reader(style)
+  claim @cells == old @cells + if (old @cells).is_empty() { [] } else { style.signs.space }
+  claim @room(style) == (old self).room(style)
+  claim @signs.is_empty() or @signs.last() == :space
+  claim if old @measure_start is some(start) {
+    not @signs.is_empty() and @reader(style) is some(reader) and reader.repeat_start == start
+  }
+
+  if @needs_space() { @put(style.signs, :space) }
+  @measure_start = @links.size
+  @is_in_measure = true
 }
 
 fn Draft.put(edit self, tables: SignTables, sign: Sign) {

@@ -23,10 +23,7 @@ pub type Scribe {
 }
   claim @style.is_valid()
   claim reads_back(@style, @handed_over + @finished)
-  claim @draft.earlier == @handed_over + @finished and @draft.is_sound(@style)
-  claim @draft.is_linked(@style.signs)
-  claim @draft.is_barred(@style.signs) and @draft.may_go_on(@style.signs)
-  claim @draft.knows_measure()
+  claim @draft.earlier == @handed_over + @finished and @draft.is_valid(@style)
   claim shows_bars(@style.signs, @handed_over + @finished, @draft.earlier_bars)
   claim every line in @handed_over + @finished {
     links_are_right(@style.signs, line) and first_note_is_marked(@style.signs, line)
@@ -167,8 +164,7 @@ pub fn Scribe.try_repeat(edit self, entries: [Entry], bar: Bar) -> Bool {
     return false
   }
 
-  @draft.write_repeat(@style, entries)
-  @draft.end_measure(@style, bar)
+  @draft.write_repeat(@style, entries, bar)
   true
 }
 

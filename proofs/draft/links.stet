@@ -6,14 +6,14 @@ part of draft
 spec fn Draft.line(self) -> Line { Line { cells: @cells, links: @links } }
 
 // The links so far are right, and the next note gets an octave sign if it's the line's first.
-pub spec fn Draft.is_linked(self, tables: SignTables) -> Bool {
+spec fn Draft.has_right_links(self, tables: SignTables) -> Bool {
   links_are_right(tables, @line())
     and first_note_is_marked(tables, @line())
     and (@context.previous is none or @links.any(link => link.item.pitch is not none))
 }
 
 // The cells between the links so far, and after the last, are the bar lines that were given.
-pub spec fn Draft.is_barred(self, tables: SignTables) -> Bool {
+spec fn Draft.has_right_bars(self, tables: SignTables) -> Bool {
   if not links_are_joined(tables, @line(), @bars) { return false }
   last = @links.last() else return @cells.is_empty()
   match @bars[@bars.size - 1] {
@@ -23,7 +23,7 @@ pub spec fn Draft.is_barred(self, tables: SignTables) -> Bool {
 }
 
 // `is_in_measure` and `measure_start` agree with the bar lines that were given.
-pub spec fn Draft.knows_measure(self) -> Bool {
+spec fn Draft.has_right_measure_start(self) -> Bool {
   bars = @earlier_bars + @bars
   @is_in_measure == is_open(bars)
     and if @measure_start is some(start) {
@@ -37,7 +37,7 @@ pub spec fn Draft.knows_measure(self) -> Bool {
 }
 
 // Only a bar line comes after a repeat sign.
-pub spec fn Draft.may_go_on(self, tables: SignTables) -> Bool {
+spec fn Draft.has_bar_after_any_repeat(self, tables: SignTables) -> Bool {
   last = @links.last() else return true
   not @is_in_measure or is_written_out(tables, @cells, last)
 }

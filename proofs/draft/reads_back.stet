@@ -9,7 +9,7 @@ spec fn Draft.reader(self, style: Style) -> Reader? {
 }
 
 // The reader has got every item so far, and remembers what the draft's context says.
-spec fn Draft.is_followed(self, style: Style) -> Bool {
+spec fn Draft.agrees_with_reader(self, style: Style) -> Bool {
   reader = @reader(style) else return false
   @cells == style.signs.spelled(@signs)
     and are_in_order(@signs)
@@ -45,9 +45,9 @@ spec fn Draft.remembers_last_note(self) -> Bool {
   start >= @links.size or last.item.pitch is none or @context.previous == last.item.pitch
 }
 
-// It's also at a place where the line may end.
-pub spec fn Draft.is_sound(self, style: Style) -> Bool {
-  @is_followed(style) and match @signs.last() {
+// The line is empty, or stops after a whole item or a measure's end.
+spec fn Draft.may_end_line(self) -> Bool {
+  match @signs.last() {
     none => @links.is_empty()
     some(:note(_, _) | :rest(_) | :dot | :slur | :closing_bracket | :tie) => not @links.is_empty()
     some(:repeat | :sectional_bar | :final_bar) => not @links.is_empty() and not @is_in_measure
@@ -61,11 +61,11 @@ pub spec fn Draft.ends_with_item(self) -> Bool {
       is some(:note(_, _) | :rest(_) | :dot | :slur | :closing_bracket | :tie | :repeat)
 }
 
-// Writing an item's signs and adding its link keeps a draft sound.
+// Writing an item's signs and adding its link keeps a draft in step with its reader.
 proof fn item_is_followed(style: Style, before: Draft, after: Draft, entry: Entry) {
   spec signs = before.context.signs_for(style, entry)
 
-  require style.is_valid(), before.is_followed(style), before.is_in_measure
+  require style.is_valid(), before.agrees_with_reader(style), before.is_in_measure
   require before.context.open.allows(style.signs, entry)
   require before.signs.last() is none
     | some(:space | :note(_, _) | :rest(_) | :dot | :slur | :closing_bracket | :tie)
@@ -75,7 +75,7 @@ proof fn item_is_followed(style: Style, before: Draft, after: Draft, entry: Entr
   require after.context == before.context.after(style, entry), after.is_in_measure
   require after.earlier == before.earlier, after.measure_start == before.measure_start
 
-  claim after.is_sound(style) and after.ends_with_item()
+  claim after.agrees_with_reader(style) and after.may_end_line() and after.ends_with_item()
 
   if proofread(style, before.earlier) is some(start) and before.reader(style) is some(reader) {
     item_reads_back(style, before.context, entry, reader)
@@ -89,7 +89,7 @@ proof fn repeat_is_followed(style: Style, before: Draft, after: Draft, entries: 
   spec last = entries[entries.size - 1]
   spec signs = [Sign.repeat] + trailing_tie(last)
 
-  require before.is_followed(style), before.is_in_measure, before.signs.last() == :space
+  require before.agrees_with_reader(style), before.is_in_measure, before.signs.last() == :space
   require not entries.is_empty(), entries.size <= before.links.size
   require before.reader(style) is some(reader) and reader.repeat_start == start
   require is_same_music(before.links[start..], entries)
@@ -102,7 +102,7 @@ proof fn repeat_is_followed(style: Style, before: Draft, after: Draft, entries: 
     after.is_in_measure
   require after.earlier == before.earlier, after.measure_start == before.measure_start
 
-  claim after.is_followed(style)
+  claim after.agrees_with_reader(style)
 
   if proofread(style, before.earlier) is some(first) and before.reader(style) is some(reader) {
     heard = with_marks(reader.heard + reader.heard[start..], last.item.marks)
