@@ -93,7 +93,7 @@ For any melody, and any tables, rules, key and width that `Writer::new` accepts:
 - **No accidental or octave sign is needless.** Without it, the reader who starts at the top would get
   the note wrong or be unsure of it. That reader forgets the octave and any tie at a new line and after
   a double bar. It's also unsure of an accidental from before a hyphen, or one that a tie brought over
-  a bar line. refusals.stet proves that it's strict: it refuses a line with a needless sign, a first
+  a bar line. strictness.stet proves that it's strict: it rejects a line with a needless sign, a first
   note with no octave sign, or a note parted from its signs.
 - **The first note on each line has an octave sign.**
 - **No line has more cells than the width,** and none is empty.
@@ -131,7 +131,7 @@ generated interval rules and signs of one to four cells. Separate readers who kn
 also read them back (proofreading.tests). These and the fixed cases are all that check:
 - That no line ends sooner than NOTES.md says, and so that at a width of 2^56 they end only at breaks.
 - That a measure which doesn't fit starts a new line, and where it's divided.
-- That a measure is written out when NOTES.md says so, and how `finish` places an open one.
+- That a measure is written out when NOTES.md says so, and how `finish` places one with no bar line.
 - Which slurs are short and which are long. Either form is proved to read back.
 - That lines keep coming if there are no bar lines, or under a slur or ties that never end.
 - That a melody without ties or slurs gives the same lines whether or not the tables have their signs.

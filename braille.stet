@@ -3,7 +3,7 @@
 must not panic
 
 import ./fitter { Fitter }
-import ./layout { closed, first_note_is_marked, is_open, links_are_right, shows_bars }
+import ./layout { ends_in_measure, first_note_is_marked, links_are_right, shows_bars, with_bar }
 import ./line { Line, broken, keeps_breaks, linked_items }
 import ./music { Bar, Item, Length, Marks, Pitch }
 import ./phrasing {
@@ -133,8 +133,8 @@ export fn Writer.push_rest(edit self, id: u64, length: Length) -> List<Line> fai
 
 // Ends a measure. If that fails, nothing has changed.
 export fn Writer.push_bar(edit self, bar: Bar) -> List<Line> fails EmptyMeasure {
-  claim succeeds == is_open((old self).bars())
-  claim @bars() == closed((old self).bars(), bar) and @breaks() == (old self).breaks()
+  claim succeeds == ends_in_measure((old self).bars())
+  claim @bars() == with_bar((old self).bars(), bar) and @breaks() == (old self).breaks()
   claim if fails { identical(self, old self) }
   claim if succeeds {
     every line in result { line.cells.size <= @style().width }
@@ -180,7 +180,7 @@ export fn Writer.push_break(edit self) -> List<Line> {
   @fitter.take_lines()
 }
 
-// Returns the remaining lines. A measure that's still open ends as if at a single bar line, and a
+// Returns the remaining lines. A last measure with no bar line ends as if at a single one, and a
 // slur that's still open is long.
 export fn Writer.finish(take self) -> List<Line> {
   claim every line in result { line.cells.size <= (old self).style().width }
@@ -194,7 +194,7 @@ export fn Writer.finish(take self) -> List<Line> {
   claim shows_bars(
     (old self).style().signs,
     (old self).returned() + result,
-    closed((old self).bars(), :single),
+    with_bar((old self).bars(), :single),
   )
 
   Writer { fitter: unfinished, undecided } = take self

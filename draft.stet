@@ -7,9 +7,9 @@ part proofs/draft/reads_back, proofs/draft/links
 import ./accidentals { Accidentals }
 import ./context { Context, trailing_signs, trailing_tie }
 import ./layout {
-  bar_cells, closed, dot_cells, ends_in, first_note_is_marked, has_octave_sign, is_abbreviated,
-  is_joined, is_last_measure, is_open, is_same_music, is_written_out, line_shows_bars,
-  links_are_joined, links_are_right, no_bars, own_cells, points_at, slur_cells, tie_cells,
+  bar_cells, dot_cells, ends_in, ends_in_measure, first_note_is_marked, has_octave_sign,
+  is_abbreviated, is_joined, is_last_measure, is_same_music, is_written_out, line_shows_bars,
+  links_are_joined, links_are_right, no_bars, own_cells, points_at, slur_cells, tie_cells, with_bar,
 }
 import ./line { Line, Link }
 import ./music { Bar, Item, Marks }
@@ -111,7 +111,7 @@ pub fn Draft.write_repeat(edit self, style: Style, entries: [Entry], bar: Bar) {
   proved require @context.open.slur is none, @context.open.after(entries).slur is none
   claim @is_valid(style) and not @is_in_measure
   claim @context.open == (old @context).open.after(entries)
-  claim @bars == old @bars + closed(no_bars(entries), bar)
+  claim @bars == old @bars + with_bar(no_bars(entries), bar)
   claim is_abbreviated(style.signs, @cells, @links[@links.size - 1])
   claim @items() == (old self).items() + items_of(entries)
 
@@ -155,7 +155,7 @@ pub fn Draft.write_repeat(edit self, style: Style, entries: [Entry], bar: Bar) {
 pub fn Draft.end_measure(edit self, style: Style, bar: Bar) {
   proved require @is_consistent(style), @is_in_measure, @ends_with_item()
   claim @is_valid(style) and not @is_in_measure
-  claim @bars == closed(old @bars, bar)
+  claim @bars == with_bar(old @bars, bar)
   claim (old @cells).is_prefix_of(@cells) and @context.open == (old @context).open
   claim @cells.size == (old @cells).size + bar_size(style.signs, bar)
 
@@ -169,7 +169,7 @@ pub fn Draft.end_measure(edit self, style: Style, bar: Bar) {
 
   @context.accidentals = Accidentals {}
   @is_in_measure = false
-  @bars = proof_only(closed(@bars, bar))
+  @bars = proof_only(with_bar(@bars, bar))
   proof joins_outlast(style.signs, (old self).line(), @cells, old @bars)
   proof links_outlast(style.signs, old @cells, @cells, @links)
 }

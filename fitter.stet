@@ -2,7 +2,7 @@
 
 must not panic
 
-import ./layout { closed, is_open, no_bars, shows_bars }
+import ./layout { ends_in_measure, no_bars, shows_bars, with_bar }
 import ./line { Line, breaks_outlast, broken, keeps_breaks, linked_items }
 import ./music { Bar, Item }
 import ./phrasing { Entry, Open, items_of }
@@ -19,7 +19,7 @@ pub type Fitter {
   // Whether a break was pushed after each item, from the start of the melody.
   pub readonly breaks: ProofOnly<List<Bool>> = proof_only([]),
 }
-  claim is_open(@bars()) == not @waiting.is_empty()
+  claim ends_in_measure(@bars()) == not @waiting.is_empty()
   claim @scribe.open().allows_all(@scribe.style.signs, @waiting)
   claim every method except [push] { @open() == (old self).open() }
   claim every method { @scribe.style == old @scribe.style }
@@ -108,7 +108,7 @@ pub fn Fitter.push(edit self, entry: Entry) {
 pub fn Fitter.end_measure(edit self, bar: Bar) {
   proved require not @waiting.is_empty()
   claim @held() == (old self).held()
-  claim @bars() == closed((old self).bars(), bar)
+  claim @bars() == with_bar((old self).bars(), bar)
 
   // A measure that fits stays on its line, and one that may be abbreviated is.
   spec before = old @scribe
@@ -131,14 +131,14 @@ pub fn Fitter.push_break(edit self) {
   if @waiting.is_empty() { @scribe.end_line() } else { @has_break = true }
 }
 
-// Finishes the last line. A measure that's still open ends as if at a single bar line.
+// Finishes the last line. A last measure with no bar line ends as if at a single one.
 pub fn Fitter.finish(edit self) {
   claim @held() == (old self).held() and linked_items(@scribe.finished) == @held()
   claim keeps_breaks(@scribe.lines(), @breaks)
   claim shows_bars(
     @scribe.style.signs,
     @scribe.handed_over + @scribe.finished,
-    closed((old self).bars(), :single),
+    with_bar((old self).bars(), :single),
   )
 
   if not @waiting.is_empty() { @end_measure(:single) }
@@ -173,7 +173,7 @@ fn write_measure(edit scribe: Scribe, entries: [Entry], bar: Bar?) {
   claim scribe.open() == (old scribe).open().after(entries)
   claim scribe.held() == (old scribe).held() + items_of(entries)
   claim (old scribe).lines().is_prefix_of(scribe.lines())
-  claim scribe.bars() == (old scribe).bars() + closed(no_bars(entries), bar)
+  claim scribe.bars() == (old scribe).bars() + with_bar(no_bars(entries), bar)
   claim if (old scribe).can_hold((old scribe).span(entries), bar) {
     scribe.finished == old scribe.finished
   }
@@ -190,7 +190,7 @@ fn write_measure(edit scribe: Scribe, entries: [Entry], bar: Bar?) {
 
   if scribe.try_whole(entries, bar) { return }
   for at, entry in entries {
-    invariant scribe.bars() == (old scribe).bars() + closed(no_bars(entries), bar)[..at]
+    invariant scribe.bars() == (old scribe).bars() + with_bar(no_bars(entries), bar)[..at]
 
     if entries.size - at <= tail_size(scribe.style) and scribe.try_whole(entries[at..], bar) {
       return

@@ -88,11 +88,13 @@ pub spec fn ending_cells(tables: SignTables, bar: Bar?) -> [Cell] {
 pub spec fn no_bars(entries: [Entry]) -> [Bar?] { entries.map(_ => none) }
 
 // Says whether the last item has no bar line after it yet.
-pub spec fn is_open(bars: [Bar?]) -> Bool { not bars.is_empty() and bars[bars.size - 1] is none }
+pub spec fn ends_in_measure(bars: [Bar?]) -> Bool {
+  not bars.is_empty() and bars[bars.size - 1] is none
+}
 
 // Puts the bar line, if any, after the last item, unless it has one.
-pub spec fn closed(bars: [Bar?], bar: Bar?) -> [Bar?] {
-  if is_open(bars) { bars[..bars.size - 1] + [bar] } else { bars }
+pub spec fn with_bar(bars: [Bar?], bar: Bar?) -> [Bar?] {
+  if ends_in_measure(bars) { bars[..bars.size - 1] + [bar] } else { bars }
 }
 
 // The items from `start` on are all of one measure, and the first of them begins it.

@@ -5,8 +5,8 @@ import ./line { Line }
 import ./music { Alteration, Bar, Item, Key, Length, Letter, Marks, Pitch, Value }
 import ./style { Style }
 
-// If it's left open, `finish` is called in place of its last bar line.
-pub data Melody { measures: List<Measure>, is_left_open: Bool }
+// If it lacks its last bar line, `finish` is called in place of that.
+pub data Melody { measures: List<Measure>, lacks_last_bar: Bool }
 
 // One measure of a melody, and how many more times it's played. The last time may differ in one
 // item, so that it's nearly a repeat.
@@ -86,7 +86,7 @@ pub fn Melody.events(self, style: Style) -> List<Event> {
     }
   }
 
-  if @is_left_open and not events.is_empty() { events[events.size - 1].bar = none }
+  if @lacks_last_bar and not events.is_empty() { events[events.size - 1].bar = none }
   if style.signs.phrasing is none {
     for edit event in events { event.item.marks = Marks {} }
   }

@@ -2,7 +2,7 @@
 // built. It works out octaves and accidentals for itself, and not with the code that chose them.
 //
 // It's strict: it gives up, by returning none, wherever a person might be unsure, and at any sign
-// that it could have done without. refusals.stet proves that it does.
+// that it could have done without. strictness.stet proves that it does.
 
 import ./accidentals { InForce }
 import ./line { Line }

@@ -5,8 +5,8 @@ must not panic
 
 import ./draft { Draft, bar_size, ending_size }
 import ./layout {
-  closed, ending_cells, first_note_is_marked, is_abbreviated, is_last_measure, is_open,
-  is_same_music, links_are_right, no_bars, shows_bars,
+  ending_cells, ends_in_measure, first_note_is_marked, is_abbreviated, is_last_measure,
+  is_same_music, links_are_right, no_bars, shows_bars, with_bar,
 }
 import ./line { Line, Link, is_between_lines, linked_items }
 import ./music { Bar, Item }
@@ -65,7 +65,8 @@ pub spec fn Scribe.span(self, entries: [Entry]) -> Int { @draft.context.span(@st
 
 // This line has room for a measure of this many cells, or part of one, with its bar line or hyphen.
 pub spec fn Scribe.can_hold(self, size: Int, bar: Bar?) -> Bool {
-  space = if @draft.cells.is_empty() or is_open(@bars()) { 0 } else { @style.signs.space.size }
+  has_space = not @draft.cells.is_empty() and not ends_in_measure(@bars())
+  space = if has_space { @style.signs.space.size } else { 0 }
   @draft.cells.size + space + size + ending_cells(@style.signs, bar).size <= @style.width
 }
 
@@ -95,7 +96,7 @@ pub spec fn Scribe.ends_abbreviated(self) -> Bool {
 pub fn Scribe.open(self) -> Open { @draft.context.open }
 
 pub fn Scribe.is_in_measure(self) -> Bool {
-  claim result == is_open(@bars())
+  claim result == ends_in_measure(@bars())
 
   @draft.is_in_measure
 }
@@ -125,7 +126,10 @@ pub fn Scribe.try_whole(edit self, entries: [Entry], bar: Bar?) -> Bool {
     identical(self, old self)
   }
 
-  claim if result { @bars() == (old self).bars() + closed(no_bars(entries), bar) }
+  claim if result {
+    @bars() == (old self).bars() + with_bar(no_bars(entries), bar)
+  }
+
   claim result == (old self).can_hold((old self).span(entries), bar)
   claim @finished == old @finished
 
@@ -155,7 +159,10 @@ pub fn Scribe.try_repeat(edit self, entries: [Entry], bar: Bar) -> Bool {
     identical(self, old self)
   }
 
-  claim if result { @bars() == (old self).bars() + closed(no_bars(entries), bar) }
+  claim if result {
+    @bars() == (old self).bars() + with_bar(no_bars(entries), bar)
+  }
+
   claim result == (old self).may_abbreviate(entries, bar)
   claim @finished == old @finished and if result { @ends_abbreviated() }
 

@@ -137,9 +137,9 @@ pub fn Sign.may_precede(self, next: Sign) -> Bool {
     :octave(_) => next is :note(_, _)
     :note(_, _) | :dot => next is not :repeat
     :rest(_) => next is not :repeat | :slur | :closing_bracket | :tie
-    :slur => next is :tie | :accidental(_) | :octave(_) | :note(_, _) or next.is_break()
-    :closing_bracket => next is :tie or next.may_begin_line() or next.is_break()
-    :tie => next is :opening_bracket | :octave(_) | :note(_, _) or next.is_break()
+    :slur => next is :tie | :accidental(_) | :octave(_) | :note(_, _) or next.is_bar_or_hyphen()
+    :closing_bracket => next is :tie or next.may_begin_line() or next.is_bar_or_hyphen()
+    :tie => next is :opening_bracket | :octave(_) | :note(_, _) or next.is_bar_or_hyphen()
     :space => next.may_begin_line() or next is :repeat
     :repeat => next is :tie | :space | :sectional_bar | :final_bar
     :sectional_bar | :final_bar => next is :space
@@ -147,7 +147,7 @@ pub fn Sign.may_precede(self, next: Sign) -> Bool {
   }
 }
 
-fn Sign.is_break(self) -> Bool { self is :space | :sectional_bar | :final_bar | :hyphen }
+fn Sign.is_bar_or_hyphen(self) -> Bool { self is :space | :sectional_bar | :final_bar | :hyphen }
 
 pub spec fn are_in_order(signs: [Sign]) -> Bool {
   every at in 1..signs.size { signs[at - 1].may_precede(signs[at]) }

@@ -25,14 +25,14 @@ spec fn Draft.has_right_bars(self, tables: SignTables) -> Bool {
 // `is_in_measure` and `measure_start` agree with the bar lines that were given.
 spec fn Draft.has_right_measure_start(self) -> Bool {
   bars = @earlier_bars + @bars
-  @is_in_measure == is_open(bars)
+  @is_in_measure == ends_in_measure(bars)
     and if @measure_start is some(start) {
       is_last_measure(bars, @earlier_bars.size + start)
         and bars[bars.size - 1] is none | some(:single)
     } else {
       @bars.is_empty()
         or bars[bars.size - 1] is some(:sectional | :final)
-        or (is_open(@earlier_bars) and every at in 0..@bars.size - 1 { @bars[at] is none })
+        or (ends_in_measure(@earlier_bars) and every at in 0..@bars.size - 1 { @bars[at] is none })
     }
 }
 

@@ -1,4 +1,4 @@
-// Lines that the reader refuses, whatever came before them and whatever their links say. If the
+// Lines that the reader rejects, whatever came before them and whatever their links say. If the
 // reader were made more lenient, "the lines read back" would say less, and these would fail.
 
 import ./line { Line }
@@ -8,7 +8,7 @@ import ./splitting { split }
 import ./style { Style }
 
 // The line's first note has no octave sign.
-pub proof fn unmarked_first_note_is_refused(
+pub proof fn unmarked_first_note_is_rejected(
   style: Style,
   earlier: [Line],
   line: Line,
@@ -22,13 +22,13 @@ pub proof fn unmarked_first_note_is_refused(
 
   if proofread(style, earlier) is some(start) {
     no_octave_is_known(style, start, signs[..at])
-    refusal_is_final(style, start, signs, at)
+    rejection_is_final(style, start, signs, at)
   }
 }
 
 // The line ends before a note that has an opening bracket, an accidental or an octave sign, or
 // begins with a sign that follows a note.
-pub proof fn parted_note_is_refused(style: Style, earlier: [Line], line: Line, signs: [Sign]) {
+pub proof fn parted_note_is_rejected(style: Style, earlier: [Line], line: Line, signs: [Sign]) {
   require split(style.signs, line.cells) is some(found) and found == signs
   require signs.first() is some(:dot | :slur | :closing_bracket | :tie)
     or signs.last() is some(:opening_bracket | :accidental(_) | :octave(_))
@@ -40,7 +40,7 @@ pub proof fn parted_note_is_refused(style: Style, earlier: [Line], line: Line, s
 }
 
 // One of the line's notes would be read the same without its accidental or its octave sign.
-pub proof fn needless_sign_is_refused(
+pub proof fn needless_sign_is_rejected(
   style: Style,
   earlier: [Line],
   line: Line,
@@ -55,7 +55,7 @@ pub proof fn needless_sign_is_refused(
     and reader.has_needless_sign(style, letter)
   claim not reads_back(style, earlier + [line])
 
-  if proofread(style, earlier) is some(start) { refusal_is_final(style, start, signs, at) }
+  if proofread(style, earlier) is some(start) { rejection_is_final(style, start, signs, at) }
 }
 
 proof fn no_octave_is_known(style: Style, start: Reader, signs: [Sign]) {
@@ -66,7 +66,7 @@ proof fn no_octave_is_known(style: Style, start: Reader, signs: [Sign]) {
   }
 }
 
-proof fn refusal_is_final(style: Style, start: Reader, signs: [Sign], at: Int) {
+proof fn rejection_is_final(style: Style, start: Reader, signs: [Sign], at: Int) {
   require 0 <= at < signs.size
   require if start.read(style, signs[..at]) is some(reader) {
     reader.read_sign(style, signs[at]) is none
