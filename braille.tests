@@ -1,11 +1,11 @@
 import ./line { Link }
 import ./music { Key }
-import ./samples { bar, cells, item, phrased_style, pitch, standard_style }
+import ./samples { bar, cells, item, pitch, plain_style, standard_style }
 
 const quarter = Length { value: :quarter }
 
 // Each item's id is the position of its word.
-fn lines_of(melody: Str, style: Style = standard_style()) -> List<Line> {
+fn lines_of(melody: Str, style: Style = plain_style()) -> List<Line> {
   var writer = Writer(style), lines = List<Line>()
   for at, word in melody.words().list() {
     if bar(word) is some(kind) {
@@ -20,13 +20,13 @@ fn lines_of(melody: Str, style: Style = standard_style()) -> List<Line> {
   lines + writer.finish()
 }
 
-fn braille(melody: Str, style: Style = standard_style()) -> List<Text> {
+fn braille(melody: Str, style: Style = plain_style()) -> List<Text> {
   lines_of(melody, style).map(line => line.cells.utf8_lossy())
 }
 
 test "a tune is written as a transcriber would" {
   ode = "f#4 f#4 g4 a4 | a4 g4 f#4 e4 | d4 d4 e4 f#4 | f#4:4. e4:8 e4:2 |]"
-  expect braille(ode, standard_style(key: 2)) == [`"]]\[ [\]$ ::$] ]'FP<K`]
+  expect braille(ode, plain_style(key: 2)) == [`"]]\[ [\]$ ::$] ]'FP<K`]
 }
 
 test "octaves and intervals go by the letter, and not by the sound" {
@@ -36,29 +36,29 @@ test "octaves and intervals go by the letter, and not by the sound" {
 test "an empty melody has no lines" { expect braille("") == [] }
 
 test "a measure that doesn't fit moves to the next line, where it gets an octave sign" {
-  expect braille("c4 d4 e4 f4 | g4 a4 b4 c5 | d5 c5 |", standard_style(12)) == [`"?:$] \[W?`, `.:?`]
-  expect braille("c4 d4 e4 f4 | g4 a4 b4 c5 | d5 c5 |", standard_style(13)) == [`"?:$] \[W? :?`]
+  expect braille("c4 d4 e4 f4 | g4 a4 b4 c5 | d5 c5 |", plain_style(12)) == [`"?:$] \[W?`, `.:?`]
+  expect braille("c4 d4 e4 f4 | g4 a4 b4 c5 | d5 c5 |", plain_style(13)) == [`"?:$] \[W? :?`]
 }
 
 test "a line that begins with rests has an octave sign on its first note" {
-  expect braille("{"c4 ".repeat(11)} | r:1 | r d4", standard_style(12)) == [`"???????????`, `M V":`]
+  expect braille("{"c4 ".repeat(11)} | r:1 | r d4", plain_style(12)) == [`"???????????`, `M V":`]
 }
 
 test "a measure that's too long for a line starts a new one, and is divided" {
   for count in [12, 13, 18] {
-    expect braille("c4 | {"d4 ".repeat(count)} | e4", standard_style(12))
+    expect braille("c4 | {"d4 ".repeat(count)} | e4", plain_style(12))
       == [`"?`, `"::::::::::"`, `"` + ":".repeat(count - 10) + " $"]
   }
 }
 
 test "a measure that fits isn't divided for want of room for a hyphen" {
-  var style = standard_style(13)
+  var style = plain_style(13)
   style.signs.hyphen = cells("---")
   expect braille("c4 ".repeat(12), style) == [`"????????????`]
 }
 
 test "nor is the rest of a divided measure, however long the measure is" {
-  var style = standard_style(13)
+  var style = plain_style(13)
   style.signs.hyphen = cells("---")
   full_lines = each(1..=14)
   expect braille("c4 ".repeat(9 * full_lines + 12), style)
@@ -67,9 +67,9 @@ test "nor is the rest of a divided measure, however long the measure is" {
 
 test "after a hyphen, an accidental is written again unless the note had gone back to the key" {
   rests = "r ".repeat(8)
-  expect braille("f#4 f#4 {rests} f#4", standard_style(12)) == [`%"]]VVVVVVV"`, `V%"]`]
-  expect braille("f#4 f#4 {rests} f4", standard_style(12)) == [`%"]]VVVVVVV"`, `V*"]`]
-  expect braille("f#4 f4 {rests} f4", standard_style(12)) == [`%"]*]VVVVVV"`, `VV"]`]
+  expect braille("f#4 f#4 {rests} f#4", plain_style(12)) == [`%"]]VVVVVVV"`, `V%"]`]
+  expect braille("f#4 f#4 {rests} f4", plain_style(12)) == [`%"]]VVVVVVV"`, `V*"]`]
+  expect braille("f#4 f4 {rests} f4", plain_style(12)) == [`%"]*]VVVVVV"`, `VV"]`]
 }
 
 test "each measure that's the same as the one before is a repeat sign" {
@@ -95,10 +95,9 @@ test "rests, and a measure of one cell, are written out" {
 }
 
 test "a repeat sign doesn't refer to another line or another section" {
-  expect braille("c4 d4 e4 | ".repeat(7), standard_style(12)) == [`"?:$ 7 7 7 7`, `"?:$ 7`]
+  expect braille("c4 d4 e4 | ".repeat(7), plain_style(12)) == [`"?:$ 7 7 7 7`, `"?:$ 7`]
   expect braille("c4 d4 || c4 d4") == [`"?:<K' "?:`]
-  expect braille("{"c4 ".repeat(10)} d4 e4 | d4 e4", standard_style(12))
-    == [`"??????????"`, `":$ :$`]
+  expect braille("{"c4 ".repeat(10)} d4 e4 | d4 e4", plain_style(12)) == [`"??????????"`, `":$ :$`]
 }
 
 test "a repeat sign needs room for its double bar" {
@@ -108,7 +107,7 @@ test "a repeat sign needs room for its double bar" {
 }
 
 test "lines come back as the melody goes on, even with no bar lines" {
-  var writer = Writer(standard_style(12)), returned = 0
+  var writer = Writer(plain_style(12)), returned = 0
   for id in 0..1000 {
     returned += writer.push_note(u64(id), pitch("c4"), quarter).sum(line => line.links.size)
     expect id - returned <= 2 * 12
@@ -116,28 +115,28 @@ test "lines come back as the melody goes on, even with no bar lines" {
 }
 
 test "a bar line with nothing before it is refused, and changes nothing" {
-  var writer = Writer(standard_style())
+  var writer = Writer(plain_style())
   expect writer.push_bar(:single) fails EmptyMeasure {}
   expect writer.push_rest(7, quarter) == [] and writer.push_bar(:single) == []
   expect writer.push_bar(:final) fails EmptyMeasure {}
   expect writer.finish().map(line => line.cells) == [cells("V")]
 }
 
-test "a bad style is refused" { expect Writer(standard_style(11)) fails :too_narrow(12) }
+test "a bad style is refused" { expect Writer(plain_style(11)) fails :too_narrow(12) }
 
 fn phrased(melody: Str, width: Size = 40, key: Key = 0) -> List<Text> {
-  braille(melody, phrased_style(width, key))
+  braille(melody, standard_style(width, key))
 }
 
 // Returns the cells that each link covers.
 fn covered(melody: Str) -> List<Text> {
-  lines_of(melody, phrased_style())
+  lines_of(melody, standard_style())
     .flat_map(line => line.links.map(link => line.cells[link.start..link.end].utf8_lossy()))
 }
 
 test "a tie follows its first note, inside the link, and stays if the melody ends there" {
   expect covered("f#4:2.~ f#4 g4~ |]") == [`%"Q'@C`, "]", `\@C`]
-  expect lines_of("c4~", phrased_style())[0].links[0].item.marks == Marks { is_tied: true }
+  expect lines_of("c4~", standard_style())[0].links[0].item.marks == Marks { is_tied: true }
 }
 
 test "a tie carries an accidental over a bar line, and the next such note is signed either way" {
@@ -154,7 +153,7 @@ test "a tied note that begins a line or follows a double bar is spelled as if un
 }
 
 test "a tie makes no difference to octave signs" {
-  var style = phrased_style()
+  var style = standard_style()
   style.intervals.unison = :marked
   expect braille("f#4~ | f#4:2", style) == [`%"]@C "Q`]
 }
@@ -178,7 +177,7 @@ test "a repeat sign isn't parted from its tie" {
 }
 
 test "a tie has to reach the same pitch, even over a bar line" {
-  var writer = Writer(phrased_style())
+  var writer = Writer(standard_style())
   _ = writer.push(item("c#4~"))
   if each(false, true) { _ = writer.push_bar(:sectional) }
   before = writer
@@ -217,7 +216,7 @@ test "a repeat's slurs have to match, and stay inside it" {
 }
 
 test "the writer carries on after each refusal" {
-  var writer = Writer(phrased_style()), lines = List<Line>(), refused = List<Text>()
+  var writer = Writer(standard_style()), lines = List<Line>(), refused = List<Text>()
   for at, word in "c4~ r c#4 c5 | c4 d4) (e4 (f4 (f4) g4)".words().list() {
     lines += if bar(word) is some(kind) {
       writer.push_bar(kind)
@@ -243,7 +242,7 @@ test "the writer carries on after each refusal" {
 }
 
 test "a slur that's undecided still refuses a second bar line, and a broken tie" {
-  var writer = Writer(phrased_style())
+  var writer = Writer(standard_style())
   expect writer.push(item("(c4~")) == [] and writer.push_bar(:single) == []
   expect writer.push_bar(:final) fails EmptyMeasure {}
   expect writer.push(item(each("r", "d4)"))) fails :broken_tie
@@ -252,14 +251,14 @@ test "a slur that's undecided still refuses a second bar line, and a broken tie"
 }
 
 test "tables without the signs refuse any tie or slur" {
-  var writer = Writer(standard_style(12))
+  var writer = Writer(plain_style(12))
   expect writer.push(item(each("c4~", "(c4", "c4)"))) fails :no_signs
   expect writer.push(item("c4")) == [] and writer.push(item("d4")) == []
   expect writer.finish().map(line => line.cells) == [cells(`"?:`)]
 }
 
 test "lines keep coming under a slur or a chain of ties that never ends" {
-  var writer = Writer(phrased_style(16)), returned = 0
+  var writer = Writer(standard_style(16)), returned = 0
   (first, next) = each(("(c4", "d4"), ("c4~", "c4~"), ("(c4~", "c4~"))
   has_bars = each(false, true)
   for id in 0..1000 {
@@ -314,7 +313,7 @@ test "the notes before a measure's first break stay on the line if they and the 
 
 test "a line that grows too long between breaks is divided, with no signs for ties or slurs" {
   for count in [11, 12, 13, 20] {
-    expect braille("c4 / {"d4 ".repeat(count)} / e4", standard_style(12))
+    expect braille("c4 / {"d4 ".repeat(count)} / e4", plain_style(12))
       == [`"?"`, `"::::::::::"`, `"` + ":".repeat(count - 10) + `"`, `"$`]
   }
 }
@@ -339,7 +338,7 @@ test "a break just before a bar line or the end counts as one after it" {
 }
 
 test "a break changes no refusal, and outlasts one" {
-  var writer = Writer(phrased_style())
+  var writer = Writer(standard_style())
   var lines = writer.push_break()
   expect writer.push_bar(:single) fails EmptyMeasure {}
   (first, next, sign) = each(("c4~", "c4", ""), ("(c4~", "c4)", "C"))
@@ -358,7 +357,7 @@ test "a break changes no refusal, and outlasts one" {
 }
 
 test "lines keep coming between breaks, however wide they may be" {
-  var writer = Writer(phrased_style(10_000)), returned = 0
+  var writer = Writer(standard_style(10_000)), returned = 0
   first = each("c4", "(c4")
   for id in 0..100 {
     returned += writer.push(item(if id == 0 { first } else { "d4" })).size

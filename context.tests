@@ -1,8 +1,8 @@
-import ./samples { item, standard_style }
+import ./samples { item, plain_style }
 
 // Returns the cells of the items, with a space after each.
 fn written(melody: Str) -> Text {
-  style = standard_style()
+  style = plain_style()
   var context = Context {}, text = ""
   for word in melody.words() {
     entry = Entry { item: item(word) }

@@ -1,13 +1,13 @@
 // A slow, plain writer, which follows NOTES.md and calls none of the library's code. It has the
 // whole melody at once, and remembers nothing: it looks back for whatever it needs.
 
+import ./generated_styles { Plan, Spare }
 import ./line { Line, Link }
 import ./melodies { Break, Event, Melody, bar_after, in_key, transcribe, with_breaks }
 import ./music { Bar, Item, Key, Pitch }
-import ./samples { item, phrased_style, standard_style }
+import ./samples { item, plain_style, standard_style }
 import ./signs { Cell, PhrasingSigns }
 import ./style { Style }
-import ./styles { Plan, Spare }
 
 data Model { style: Style, events: List<Event> }
 
@@ -210,12 +210,12 @@ test "the library writes what the model does, with the standard signs" (
   key: Key,
   spare: Spare,
 ) {
-  style = standard_style(12 + spare, key)
+  style = plain_style(12 + spare, key)
   expect_agreement(style, melody.events(style))
 }
 
 test "and with their ties and slurs" (melody: Melody, key: Key, spare: Spare) {
-  style = phrased_style(16 + spare, key)
+  style = standard_style(16 + spare, key)
   expect_agreement(style, melody.events(style))
 }
 
@@ -235,7 +235,7 @@ test "and where measures run over several lines" (melody: Melody, plan: Plan, pe
 
 // With one cell to an item, a measure comes as near as it can to the most items that a line holds.
 test "and for a measure of each length, up to several lines" {
-  var style = standard_style(14)
+  var style = plain_style(14)
   style.signs.hyphen = List.filled(each(1..=4), u8('-'))
   sound = item(each("r", "c4"))
   bar = each(Bar.all)
@@ -253,7 +253,7 @@ test "and with breaks" (melody: Melody, plan: Plan, breaks: List<Break>) {
 }
 
 test "and with a break at each place in a measure of each length" {
-  var style = standard_style(14)
+  var style = plain_style(14)
   style.signs.hyphen = List.filled(each(1, 3), u8('-'))
   sound = item(each("r", "c4"))
   bar = each(Bar.single, Bar.sectional)
@@ -273,7 +273,7 @@ test "a melody without ties or slurs is written as if the tables had no signs fo
   key: Key,
   spare: Spare,
 ) {
-  style = standard_style(16 + spare, key)
+  style = plain_style(16 + spare, key)
   events = melody.events(style)
-  expect transcribe(phrased_style(16 + spare, key), events) == transcribe(style, events)
+  expect transcribe(standard_style(16 + spare, key), events) == transcribe(style, events)
 }

@@ -4,14 +4,14 @@
 import ./line { Line }
 import ./melodies { Break, Event, Melody, bar_after, in_key, transcribe, with_breaks }
 import ./music { Alteration, Bar, Key, Letter, Marks, Pitch }
-import ./samples { phrased_style, standard_style }
+import ./samples { plain_style, standard_style }
 import ./style { Style }
 
 type Width = Int where 12 <= it <= 42
 
 // With ties and slurs, the widest note has four more cells.
 fn style_of(width: Width, key: Key, is_phrased: Bool) -> Style {
-  if is_phrased { phrased_style(width + 4, key) } else { standard_style(width, key) }
+  if is_phrased { standard_style(width + 4, key) } else { plain_style(width, key) }
 }
 
 // A note or a rest as it was read, with the bar line after it. `value` is 0 for a whole or a 16th,
@@ -256,7 +256,7 @@ test "at the largest width, a line ends only at a break" (
   key: Key,
   breaks: List<Break>,
 ) {
-  style = phrased_style(1 << 56, key)
+  style = standard_style(1 << 56, key)
   events = with_breaks(melody.events(style), breaks[..each(0, breaks.size)])
   var done = 0
   for line in transcribe(style, events) {

@@ -11,8 +11,8 @@ fn note_row(ascii: Str) -> [List<Cell>; 7] {
   [[ascii[0]], [ascii[1]], [ascii[2]], [ascii[3]], [ascii[4]], [ascii[5]], [ascii[6]]]
 }
 
-// These are in Braille ASCII, and leave out ties and slurs.
-pub fn standard_signs() -> SignTables {
+// The standard signs in Braille ASCII, without those for ties and slurs.
+pub fn plain_signs() -> SignTables {
   SignTables {
     notes: [note_row("YZ&=(!)"), note_row("NOPQRST"), note_row(`?:$]\[W`), note_row("DEFGHIJ")],
     rests: [cells("M"), cells("U"), cells("V"), cells("X")],
@@ -46,13 +46,14 @@ pub const standard_intervals = IntervalRules {
   seventh: :marked,
 }
 
-pub fn standard_style(width: Size = 40, key: Key = 0) -> Style {
-  Style { signs: standard_signs(), intervals: standard_intervals, key, width }
+// The standard style without the signs for ties and slurs, which allows narrower lines.
+pub fn plain_style(width: Size = 40, key: Key = 0) -> Style {
+  Style { signs: plain_signs(), intervals: standard_intervals, key, width }
 }
 
-// The standard style, with the signs for ties and slurs.
-pub fn phrased_style(width: Size = 40, key: Key = 0) -> Style {
-  var style = standard_style(width, key)
+// It has the signs for ties and slurs, as in the small caller's tables.rs.
+pub fn standard_style(width: Size = 40, key: Key = 0) -> Style {
+  var style = plain_style(width, key)
   style.signs.phrasing = standard_phrasing()
   style
 }

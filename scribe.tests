@@ -1,4 +1,4 @@
-import ./samples { item, standard_style }
+import ./samples { item, plain_style }
 
 fn write_all(edit scribe: Scribe, measure: Str, bar: Bar) {
   words = measure.words().list()
@@ -13,7 +13,7 @@ fn finish(edit scribe: Scribe) -> List<Text> {
 }
 
 test "a bar line is a space, and ends the measure's accidentals" {
-  var scribe = Scribe(standard_style())
+  var scribe = Scribe(plain_style())
   write_all(edit scribe, "f#4 f#4", :single)
   write_all(edit scribe, "f#4 f4", :single)
   write_all(edit scribe, "f4", :single)
@@ -21,27 +21,27 @@ test "a bar line is a space, and ends the measure's accidentals" {
 }
 
 test "the first note after a double bar has an octave sign" {
-  var scribe = Scribe(standard_style())
+  var scribe = Scribe(plain_style())
   write_all(edit scribe, "c4", :sectional)
   write_all(edit scribe, "r c4", :final)
   expect finish(edit scribe) == [`"?<K' V"?<K`]
 }
 
 test "a full line ends with a hyphen, and a note's signs go with it to the next" {
-  var scribe = Scribe(standard_style(12))
+  var scribe = Scribe(plain_style(12))
   write_all(edit scribe, "f#4 g4 a4 g4 a4 g4 a4 g#4:4. f#4", :single)
   expect finish(edit scribe) == [`%"]\[\[\["`, `%"\'%]`]
 }
 
 test "a measure's last note needs room for its bar line, and none for a hyphen" {
-  var scribe = Scribe(standard_style(12))
+  var scribe = Scribe(plain_style(12))
   write_all(edit scribe, "c4 ".repeat(11), :single)
   write_all(edit scribe, "c4 ".repeat(10), :final)
   expect finish(edit scribe) == [`"???????????`, `"?????????"`, `"?<K`]
 }
 
 test "a link covers its note's own signs" {
-  var scribe = Scribe(standard_style())
+  var scribe = Scribe(plain_style())
   write_all(edit scribe, "c4", :single)
   write_all(edit scribe, "bb4:2. r", :final)
   scribe.end_line()
@@ -53,7 +53,7 @@ test "a link covers its note's own signs" {
 }
 
 test "part of a measure is written whole only if it leaves room for a hyphen" {
-  var scribe = Scribe(standard_style(12))
+  var scribe = Scribe(plain_style(12))
   write_all(edit scribe, "c4 d4", :single)
   entries = List.filled(8, Entry { item: item("e4") })
   expect not scribe.try_whole(entries, none)

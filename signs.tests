@@ -1,17 +1,17 @@
-import ./samples { cells, standard_phrasing, standard_signs }
+import ./samples { cells, plain_signs, standard_phrasing }
 
-test "the standard tables are accepted" { standard_signs().check() }
+test "the plain tables are accepted" { plain_signs().check() }
 
 test "every sign is checked" (sign: Sign) { expect all_signs.count(each => each == sign) == 1 }
 
 test "a sign with no cells is refused" {
-  var tables = standard_signs()
+  var tables = plain_signs()
   tables.octaves[8] = []
   expect tables.check() fails :empty_sign(:octave(8))
 }
 
 test "two signs with the same cells are refused" {
-  var tables = standard_signs()
+  var tables = plain_signs()
   tables.rests[2] = cells("D")
   expect tables.check() fails :confusable_signs(
     :note(:eighth_or_128th, :c),
@@ -20,19 +20,19 @@ test "two signs with the same cells are refused" {
 }
 
 test "a sign that reads as two others is refused" {
-  var tables = standard_signs()
+  var tables = plain_signs()
   tables.accidentals[4] = cells("%.")
   expect tables.check() fails :confusable_signs(:accidental(:sharp), :accidental(:double_sharp))
 }
 
 test "the hyphen may share its cells only with a sign that never ends a line" {
-  SignTables { ..standard_signs(), hyphen: cells("%") }.check()
-  expect SignTables { ..standard_signs(), hyphen: cells("'") }.check() fails :confusable_signs(
+  SignTables { ..plain_signs(), hyphen: cells("%") }.check()
+  expect SignTables { ..plain_signs(), hyphen: cells("'") }.check() fails :confusable_signs(
     :dot, :hyphen,
   )
 }
 
-fn check_with(phrasing: PhrasingSigns) { SignTables { ..standard_signs(), phrasing }.check() }
+fn check_with(phrasing: PhrasingSigns) { SignTables { ..plain_signs(), phrasing }.check() }
 
 test "the signs for ties and slurs are checked like the others" {
   signs = standard_phrasing()
@@ -62,7 +62,7 @@ test "one of them may begin another if what's left could never follow it" {
 }
 
 test "a sign that the tables leave out can't be confused with any" {
-  tables = SignTables { ..standard_signs(), final_bar: cells("DC") }
+  tables = SignTables { ..plain_signs(), final_bar: cells("DC") }
   tables.check()
   expect SignTables { ..tables, phrasing: standard_phrasing() }.check() fails :confusable_signs(
     :note(:eighth_or_128th, :c),

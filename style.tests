@@ -1,4 +1,4 @@
-import ./samples { cells, phrased_style, standard_style }
+import ./samples { cells, plain_style, standard_style }
 
 // Returns why the style is refused.
 fn refusal(style: Style) -> Text {
@@ -7,24 +7,24 @@ fn refusal(style: Style) -> Text {
 }
 
 test "a line has to hold the widest note and a double bar" {
-  standard_style(12).check()
-  expect standard_style(11).check() fails :too_narrow(12)
-  expect refusal(standard_style(0)) == "a line needs at least 12 cells with these signs"
+  plain_style(12).check()
+  expect plain_style(11).check() fails :too_narrow(12)
+  expect refusal(plain_style(0)) == "a line needs at least 12 cells with these signs"
 }
 
 test "and a tie and a bracket too, if the tables have them" {
-  phrased_style(16).check()
-  expect phrased_style(15).check() fails :too_narrow(16)
+  standard_style(16).check()
+  expect standard_style(15).check() fails :too_narrow(16)
 }
 
 test "a rest that's wider than any note sets the least width" {
-  var style = standard_style(12)
+  var style = plain_style(12)
   style.signs.rests[0] = cells("MMMMMMM")
   expect style.check() fails :too_narrow(14)
 }
 
 test "bad tables are refused, and the signs are named" {
-  var style = standard_style()
+  var style = plain_style()
   style.signs.repeat = cells("'")
   expect refusal(style) == "the sign repeat could be read as dot"
   style.signs.octaves[3] = []
@@ -32,7 +32,7 @@ test "bad tables are refused, and the signs are named" {
 }
 
 test "ambiguous rules are refused, and the intervals are named" {
-  var style = standard_style()
+  var style = plain_style()
   style.intervals.sixth = :across_octaves
   expect refusal(style) == "an unmarked third could be read as a sixth"
 }
