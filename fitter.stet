@@ -76,9 +76,7 @@ pub fn Fitter.push(edit self, entry: Entry) {
   }
 
   if @has_break {
-    if not @waiting.is_empty() { write_measure(edit @scribe, @waiting, none) }
-    @scribe.end_line()
-    @waiting.clear()
+    carry_out_break(edit @scribe, edit @waiting)
     @has_break = false
     proof breaks_outlast((old @scribe).lines(), @scribe.lines(), (old self).settled_breaks())
   }
@@ -87,20 +85,9 @@ pub fn Fitter.push(edit self, entry: Entry) {
   @waiting.push(entry)
   @breaks = proof_only(@breaks + [false])
 
-  // Each item takes a cell or more, so now the measure can't fit on a line. Writing most of what
-  // there is of it keeps lines coming from a melody that has no bar lines.
+  // Each item takes a cell or more, so now the measure can't fit on a line.
   if @waiting.size > @scribe.style.width {
-    if not @scribe.is_in_measure() { @scribe.end_line() }
-    count = @waiting.size - tail_size(@scribe.style)
-    for at, earlier in @waiting[..count] {
-      invariant @scribe.held() == (old @scribe).held() + items_of(@waiting[..at])
-      invariant @scribe.bars() == (old @scribe).bars() + no_bars(@waiting[..at])
-      invariant @scribe.open() == (old @scribe).open().after(@waiting[..at])
-
-      @scribe.write(earlier, none)
-    }
-
-    @waiting.remove_range(0, count)
+    write_overlong_part(edit @scribe, edit @waiting)
     proof breaks_outlast(ended, @scribe.lines(), @breaks)
   }
 }
@@ -156,9 +143,42 @@ pub fn Fitter.take_lines(edit self) -> List<Line> {
   @scribe.take_lines()
 }
 
-// The last few items of a measure may fit on a line where the first of them and a hyphen wouldn't.
-// Returns how many that can be.
-fn tail_size(style: Style) -> Size {
+// Writes the items that were waiting when a break came, and ends their line.
+fn carry_out_break(edit scribe: Scribe, edit waiting: List<Entry>) {
+  proved require scribe.open().allows_all(scribe.style.signs, waiting)
+
+  if not waiting.is_empty() { write_measure(edit scribe, waiting, none) }
+  scribe.end_line()
+  waiting.clear()
+}
+
+// Writes most of what there is of a measure that's too long for a line, which keeps lines coming
+// from a melody that has no bar lines. The last few items wait, in case they end the measure.
+fn write_overlong_part(edit scribe: Scribe, edit waiting: List<Entry>) {
+  require waiting.size > scribe.style.width
+  proved require scribe.open().allows_all(scribe.style.signs, waiting)
+  claim not waiting.is_empty() and scribe.open().allows_all(scribe.style.signs, waiting)
+  claim scribe.held() + items_of(waiting) == (old scribe).held() + items_of(old waiting)
+  claim scribe.bars() + no_bars(waiting) == (old scribe).bars() + no_bars(old waiting)
+
+  if not scribe.is_in_measure() { scribe.end_line() }
+  count = waiting.size - max_tail_items(scribe.style)
+  for at, entry in waiting[..count] {
+    invariant scribe.held() == (old scribe).held() + items_of(waiting[..at])
+    invariant scribe.bars() == (old scribe).bars() + no_bars(waiting[..at])
+    invariant scribe.open() == (old scribe).open().after(waiting[..at])
+
+    scribe.write(entry, none)
+  }
+
+  waiting.remove_range(0, count)
+}
+
+// A measure's last few items, its tail, may fit on a line where the first of them and a hyphen
+// wouldn't. Then the others take fewer cells than the hyphen, and each takes at least one. So with
+// the first, a tail has at most as many items as the hyphen has cells. Any earlier item can be
+// placed without looking at what follows it.
+fn max_tail_items(style: Style) -> Size {
   claim if style.is_valid() { 0 < result <= style.width }
 
   style.signs.cells(:hyphen).size
@@ -192,10 +212,8 @@ fn write_measure(edit scribe: Scribe, entries: [Entry], bar: Bar?) {
   for at, entry in entries {
     invariant scribe.bars() == (old scribe).bars() + with_bar(no_bars(entries), bar)[..at]
 
-    if entries.size - at <= tail_size(scribe.style) and scribe.try_whole(entries[at..], bar) {
-      return
-    }
-
+    may_be_tail = entries.size - at <= max_tail_items(scribe.style)
+    if may_be_tail and scribe.try_whole(entries[at..], bar) { return }
     scribe.write(entry, if at == entries.size - 1 { bar } else { none })
   }
 }
