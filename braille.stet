@@ -8,7 +8,7 @@ import ./line { Line, broken, keeps_breaks, linked_items }
 import ./music { Bar, Item, Length, Marks, Pitch }
 import ./phrasing {
   BadPhrasing, Entry, Form, Open, ends_in_slur, max_short_slur, may_follow, settled_form,
-  tied_pitch,
+  slur_is_open_after, tied_pitch,
 }
 import ./reading { reads_back }
 import ./starting { any_line_reads_alone, reads_alone }
@@ -223,14 +223,9 @@ fn Writer.push(edit self, item: Item) -> List<Line> fails BadPhrasing {
     @fitter.push(Entry { item, slur: open.slur })
   }
 
-  prove (@open().slur is not none)
-    == (item.marks.begins_slur or (not item.marks.ends_slur and open.slur is not none))
-  prove @pushed() == (old self).pushed() + [item]
-  prove (@open().slur is not none) == ends_in_slur(@pushed())
-  spec before = self
-  lines = @fitter.take_lines()
-  prove @pushed() == before.pushed() and @open() == before.open()
-  lines
+  // This keeps Writer's claim that a slur is open just when the items so far leave one open.
+  proof slur_is_open_after((old self).pushed(), item, @pushed())
+  @fitter.take_lines()
 }
 
 // An undecided slur counts as short, though all that matters here is that it's open.

@@ -40,7 +40,7 @@ pub type Draft {
   pub readonly earlier_bars: ProofOnly<List<Bar?>> = proof_only([]),
 }
 
-// A good draft, which may take another item or end its line. Every pub method leaves it so.
+// A good draft, which may take another item or end its line. Each pub method keeps it so.
 pub spec fn Draft.is_valid(self, style: Style) -> Bool {
   @is_consistent(style) and @may_end_line() and @has_bar_after_any_repeat(style.signs)
 }
@@ -97,10 +97,11 @@ pub fn Draft.write(edit self, style: Style, entry: Entry) {
   @links.push(Link { item: entry.item, start, end: @cells.size })
   @bars = proof_only(@bars + [none])
   @context = @context.after(style, entry)
+
+  // The draft stays valid: the reader gets the item, and its link and the earlier ones are right.
   proof item_is_followed(style, before, self, entry)
   proof item_is_written_out(style, before.context, entry, @cells, @links[@links.size - 1])
-  proof links_outlast(style.signs, old @cells, @cells, old @links)
-  proof joins_outlast(style.signs, (old self).line(), @cells, old @bars)
+  proof earlier_links_outlast(style.signs, old self, @cells)
 }
 
 // Writes a whole measure as the repeat sign, and then its bar line.
@@ -138,16 +139,12 @@ pub fn Draft.write_repeat(edit self, style: Style, entries: [Entry], bar: Bar) {
   // The measure ends on the same note as the one before, so only its tie can change the context.
   @context.open = last.leaves_open()
   @bars = proof_only(@bars + no_bars(entries))
-  proof repeat_is_followed(style, before, self, entries)
-  prove @links[..before.links.size] == before.links
-  prove every at in before.links.size..@links.size {
-    @links[at].item.pitch == before.links[at - entries.size].item.pitch
-  }
 
-  prove @links.first_where(link => link.item.pitch is not none)
-    == before.links.first_where(link => link.item.pitch is not none)
-  proof joins_outlast(style.signs, (old self).line(), @cells, old @bars)
-  proof links_outlast(style.signs, old @cells, @cells, old @links)
+  // The draft stays consistent, as end_measure requires: the reader gets the measure again, and the
+  // line's first note and its earlier links are still right.
+  proof repeat_is_followed(style, before, self, entries)
+  proof repeat_keeps_first_note(before.links, @links, entries.size)
+  proof earlier_links_outlast(style.signs, old self, @cells)
   @end_measure(style, bar)
 }
 
@@ -170,8 +167,9 @@ pub fn Draft.end_measure(edit self, style: Style, bar: Bar) {
   @context.accidentals = Accidentals {}
   @is_in_measure = false
   @bars = proof_only(with_bar(@bars, bar))
-  proof joins_outlast(style.signs, (old self).line(), @cells, old @bars)
-  proof links_outlast(style.signs, old @cells, @cells, @links)
+
+  // The draft stays valid, since a double bar leaves its links right.
+  proof earlier_links_outlast(style.signs, old self, @cells)
 }
 
 // Returns the line, and starts the next.
@@ -184,20 +182,17 @@ pub fn Draft.end_line(edit self, style: Style) -> Line {
   claim @context.open == (old @context).open
 
   if @is_in_measure { @put(style.signs, :hyphen) }
-  proof links_outlast(style.signs, old @cells, @cells, @links)
-  proof joins_outlast(style.signs, (old self).line(), @cells, @bars)
+
+  // The line's links are still right, and it reads back. Its reader doubts the same accidentals as
+  // the next line's context will, so the new draft is valid.
+  proof earlier_links_outlast(style.signs, old self, @cells)
   proof split_undoes_spelling(style.signs, @signs)
-  spec reader = @reader(style)
+  proof runover_has_same_doubts(style, self)
+
   @context = Context {
     ..@context,
     previous: none,
     accidentals: @context.accidentals.on_next_line(),
-  }
-
-  prove if @is_in_measure {
-    reader is some(known) and known.in_runover().in_force == @context.accidentals.in_force
-  } else {
-    @context.accidentals == Accidentals {}
   }
 
   @measure_start = none
@@ -230,7 +225,7 @@ fn Draft.put(edit self, tables: SignTables, sign: Sign) {
   @signs = proof_only(@signs + [sign])
 }
 
-// A single bar line has no sign of its own. It's the space or the line break that follows.
+// A single bar line has no sign of its own. It's the space that follows, or the line's end.
 table sign_of(bar: Bar) -> Sign? {
   :single    => none
   :sectional => some(:sectional_bar)

@@ -119,3 +119,10 @@ pub spec fn ends_in_slur(items: [Item]) -> Bool {
   last = items.last() else return false
   last.marks.begins_slur or (not last.marks.ends_slur and ends_in_slur(items[..items.size - 1]))
 }
+
+// What one more item does to whether a slur is open.
+pub proof fn slur_is_open_after(earlier: [Item], item: Item, items: [Item]) {
+  require items == earlier + [item]
+  claim ends_in_slur(items)
+    == (item.marks.begins_slur or (not item.marks.ends_slur and ends_in_slur(earlier)))
+}

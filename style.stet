@@ -93,32 +93,27 @@ fn Style.least_width(self) -> Int {
   octave = widest(tables, :octave(0), sign => sign is :octave(_))
   note = widest(tables, :note(:whole_or_16th, :c), sign => sign is :note(_, _))
   rest = widest(tables, :rest(:whole_or_16th), sign => sign is :rest(_))
-  ending = widest(tables, :hyphen, sign => sign is :hyphen | :sectional_bar | :final_bar)
-  slur = widest(tables, :slur, sign => sign is :slur | :opening_bracket | :closing_bracket)
   signed_note = tables.cells(accidental).size
     + tables.cells(octave).size
     + tables.cells(note).size
-    + tables.cells(slur).size
-    + tables.cells(:tie).size
+    + @widest_phrasing()
+  max(signed_note, tables.cells(rest).size) + max_dots * tables.dot.size + @widest_ending()
+}
 
-  // Each of these is as wide as any other of its kind.
-  prove tables.cells(slur).size == max(
-    tables.cells(:slur).size,
-    max(tables.cells(:opening_bracket).size, tables.cells(:closing_bracket).size),
-  )
-  prove tables.cells(ending).size == max(
-    tables.cells(:hyphen).size,
-    max(tables.cells(:sectional_bar).size, tables.cells(:final_bar).size),
-  )
-  prove every alteration: Alteration, each: Octave, shape: Shape, letter: Letter {
-    tables.cells(:accidental(alteration)).size
-        + tables.cells(:octave(each)).size
-        + tables.cells(:note(shape, letter)).size
-        + @room_for_phrasing()
-      <= signed_note
-  }
+// Returns the most cells that ties and slurs add to a note.
+fn Style.widest_phrasing(self) -> Int {
+  claim result == @room_for_phrasing()
 
-  max(signed_note, tables.cells(rest).size) + max_dots * tables.dot.size + tables.cells(ending).size
+  slur = widest(@signs, :slur, sign => sign is :slur | :opening_bracket | :closing_bracket)
+  @signs.cells(slur).size + @signs.cells(:tie).size
+}
+
+// Returns the most cells that can follow a line's last item.
+fn Style.widest_ending(self) -> Size {
+  claim result == max(@signs.hyphen.size, max(@signs.sectional_bar.size, @signs.final_bar.size))
+
+  ending = widest(@signs, :hyphen, sign => sign is :hyphen | :sectional_bar | :final_bar)
+  @signs.cells(ending).size
 }
 
 // Returns the widest sign of a kind, of which `example` is one.

@@ -42,12 +42,21 @@ spec fn Draft.has_bar_after_any_repeat(self, tables: SignTables) -> Bool {
   not @is_in_measure or is_written_out(tables, @cells, last)
 }
 
-proof fn joins_outlast(tables: SignTables, line: Line, longer: [Cell], bars: [Bar?]) {
-  require line.cells.is_prefix_of(longer), links_are_joined(tables, line, bars)
-  claim every at in 1..line.links.size {
-    is_joined(tables, longer, line.links[at - 1], bars[at - 1], line.links[at])
+// Adding cells to a draft leaves its links right, and joined as they were.
+proof fn earlier_links_outlast(tables: SignTables, draft: Draft, longer: [Cell]) {
+  require draft.cells.is_prefix_of(longer), links_are_joined(tables, draft.line(), draft.bars)
+
+  spec links = draft.links
+  claim every at in 1..links.size {
+    is_joined(tables, longer, links[at - 1], draft.bars[at - 1], links[at])
   } by {
-    join_outlasts(tables, line.cells, longer, line.links[at - 1], bars[at - 1], line.links[at])
+    join_outlasts(tables, draft.cells, longer, links[at - 1], draft.bars[at - 1], links[at])
+  }
+
+  claim every link in links {
+    (if is_written_out(tables, draft.cells, link) { is_written_out(tables, longer, link) })
+      and (if is_abbreviated(tables, draft.cells, link) { is_abbreviated(tables, longer, link) })
+      and (if has_octave_sign(tables, draft.cells, link) { has_octave_sign(tables, longer, link) })
   }
 }
 
@@ -63,13 +72,15 @@ proof fn join_outlasts(
   claim is_joined(tables, longer, link, bar, next)
 }
 
-proof fn links_outlast(tables: SignTables, cells: [Cell], longer: [Cell], links: [Link]) {
-  require cells.is_prefix_of(longer)
-  claim every link in links {
-    (if is_written_out(tables, cells, link) { is_written_out(tables, longer, link) })
-      and (if is_abbreviated(tables, cells, link) { is_abbreviated(tables, longer, link) })
-      and (if has_octave_sign(tables, cells, link) { has_octave_sign(tables, longer, link) })
+// Links that repeat the pitches of the last `count` can't be those of the line's first note.
+proof fn repeat_keeps_first_note(links: [Link], longer: [Link], count: Int) {
+  require links.is_prefix_of(longer), count <= links.size, longer.size == links.size + count
+  require every at in links.size..longer.size {
+    longer[at].item.pitch == links[at - count].item.pitch
   }
+
+  claim longer.first_where(link => link.item.pitch is not none)
+    == links.first_where(link => link.item.pitch is not none)
 }
 
 // The signs that are chosen for an item spell its own cells.

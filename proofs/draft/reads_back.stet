@@ -122,6 +122,14 @@ proof fn repeat_is_followed(style: Style, before: Draft, after: Draft, entries: 
   }
 }
 
+// If the reader and the context agree on the accidentals in force, they still do after a hyphen.
+proof fn runover_has_same_doubts(style: Style, draft: Draft) {
+  spec accidentals = draft.context.accidentals
+  claim if draft.reader(style) is some(reader) and reader.in_force == accidentals.in_force {
+    reader.in_runover().in_force == accidentals.on_next_line().in_force
+  }
+}
+
 // A reader who remembers what the context says gets the item from the signs that it chose.
 proof fn item_reads_back(style: Style, context: Context, entry: Entry, reader: Reader) {
   require style.intervals.find_ambiguity() is none
