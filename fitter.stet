@@ -157,7 +157,8 @@ fn carry_out_break(edit scribe: Scribe, edit waiting: List<Entry>) {
 fn write_overlong_part(edit scribe: Scribe, edit waiting: List<Entry>) {
   require waiting.size > scribe.style.width
   proved require scribe.open().allows_all(scribe.style.signs, waiting)
-  claim not waiting.is_empty() and scribe.open().allows_all(scribe.style.signs, waiting)
+  claim not waiting.is_empty() and waiting.last() == (old waiting).last()
+  claim scribe.open().allows_all(scribe.style.signs, waiting)
   claim scribe.held() + items_of(waiting) == (old scribe).held() + items_of(old waiting)
   claim scribe.bars() + no_bars(waiting) == (old scribe).bars() + no_bars(old waiting)
 
