@@ -1,28 +1,8 @@
 import ./line { Link }
-import ./music { Key }
-import ./samples { bar, cells, item, pitch, plain_style, standard_style }
+import ./samples { cells, item, pitch, plain_style, standard_style }
+import ./writing { braille, covered, lines_of, phrased, push_word }
 
 const quarter = Length { value: :quarter }
-
-// Each item's id is the position of its word.
-fn lines_of(melody: Str, style: Style = plain_style()) -> List<Line> {
-  var writer = Writer(style), lines = List<Line>()
-  for at, word in melody.words().list() {
-    if bar(word) is some(kind) {
-      lines += writer.push_bar(kind)
-    } else if word == "/" {
-      lines += writer.push_break()
-    } else {
-      lines += writer.push(item(word, u64(at)))
-    }
-  }
-
-  lines + writer.finish()
-}
-
-fn braille(melody: Str, style: Style = plain_style()) -> List<Text> {
-  lines_of(melody, style).map(line => line.cells.utf8_lossy())
-}
 
 test "a tune is written as a transcriber would" {
   ode = "f#4 f#4 g4 a4 | a4 g4 f#4 e4 | d4 d4 e4 f#4 | f#4:4. e4:8 e4:2 |]"
@@ -124,16 +104,6 @@ test "a bar line with nothing before it is refused, and changes nothing" {
 
 test "a bad style is refused" { expect Writer(plain_style(11)) fails :too_narrow(12) }
 
-fn phrased(melody: Str, width: Size = 40, key: Key = 0) -> List<Text> {
-  braille(melody, standard_style(width, key))
-}
-
-// Returns the cells that each link covers.
-fn covered(melody: Str) -> List<Text> {
-  lines_of(melody, standard_style())
-    .flat_map(line => line.links.map(link => line.cells[link.start..link.end].utf8_lossy()))
-}
-
 test "a tie follows its first note, inside the link, and stays if the melody ends there" {
   expect covered("f#4:2.~ f#4 g4~ |]") == [`%"Q'@C`, "]", `\@C`]
   expect lines_of("c4~", standard_style())[0].links[0].item.marks == Marks { is_tied: true }
@@ -178,10 +148,10 @@ test "a repeat sign isn't parted from its tie" {
 
 test "a tie has to reach the same pitch, even over a bar line" {
   var writer = Writer(standard_style())
-  _ = writer.push(item("c#4~"))
+  _ = push_word(edit writer, "c#4~")
   if each(false, true) { _ = writer.push_bar(:sectional) }
   before = writer
-  expect writer.push(item(each("r", "d#4", "db4", "c4", "c#5"))) fails :broken_tie
+  expect push_word(edit writer, each("r", "d#4", "db4", "c4", "c#5")) fails :broken_tie
   expect writer.finish() == before.finish()
 }
 
@@ -218,13 +188,9 @@ test "a repeat's slurs have to match, and stay inside it" {
 test "the writer carries on after each refusal" {
   var writer = Writer(standard_style()), lines = List<Line>(), refused = List<Text>()
   for at, word in "c4~ r c#4 c5 | c4 d4) (e4 (f4 (f4) g4)".words().list() {
-    lines += if bar(word) is some(kind) {
-      writer.push_bar(kind)
-    } else {
-      writer.push(item(word, u64(at))) catch reason {
-        refused.push("{word} {reason.name}")
-        continue
-      }
+    lines += push_word(edit writer, word, u64(at)) catch BadPhrasing(reason) {
+      refused.push("{word} {reason.name}")
+      continue
     }
   }
 
@@ -243,17 +209,17 @@ test "the writer carries on after each refusal" {
 
 test "a slur that's undecided still refuses a second bar line, and a broken tie" {
   var writer = Writer(standard_style())
-  expect writer.push(item("(c4~")) == [] and writer.push_bar(:single) == []
+  expect push_word(edit writer, "(c4~") == [] and writer.push_bar(:single) == []
   expect writer.push_bar(:final) fails EmptyMeasure {}
-  expect writer.push(item(each("r", "d4)"))) fails :broken_tie
-  expect writer.push(item("c4)")) == []
+  expect push_word(edit writer, each("r", "d4)")) fails :broken_tie
+  expect push_word(edit writer, "c4)") == []
   expect writer.finish().map(line => line.cells) == [cells(`"?C@C ?`)]
 }
 
 test "tables without the signs refuse any tie or slur" {
   var writer = Writer(plain_style(12))
-  expect writer.push(item(each("c4~", "(c4", "c4)"))) fails :no_signs
-  expect writer.push(item("c4")) == [] and writer.push(item("d4")) == []
+  expect push_word(edit writer, each("c4~", "(c4", "c4)")) fails :no_signs
+  expect push_word(edit writer, "c4") == [] and push_word(edit writer, "d4") == []
   expect writer.finish().map(line => line.cells) == [cells(`"?:`)]
 }
 
@@ -262,7 +228,8 @@ test "lines keep coming under a slur or a chain of ties that never ends" {
   (first, next) = each(("(c4", "d4"), ("c4~", "c4~"), ("(c4~", "c4~"))
   has_bars = each(false, true)
   for id in 0..1000 {
-    returned += writer.push(item(if id == 0 { first } else { next })).sum(line => line.links.size)
+    returned += push_word(edit writer, if id == 0 { first } else { next })
+      .sum(line => line.links.size)
     if has_bars {
       returned += writer.push_bar(:single).sum(line => line.links.size)
     }
@@ -342,15 +309,15 @@ test "a break changes no refusal, and outlasts one" {
   var lines = writer.push_break()
   expect writer.push_bar(:single) fails EmptyMeasure {}
   (first, next, sign) = each(("c4~", "c4", ""), ("(c4~", "c4)", "C"))
-  lines += writer.push(item(first)) + writer.push_break()
+  lines += push_word(edit writer, first) + writer.push_break()
   has_bar = each(false, true)
   if has_bar {
     lines += writer.push_bar(:single) + writer.push_break()
     expect writer.push_bar(:single) fails EmptyMeasure {}
   }
 
-  expect writer.push(item("d4")) fails :broken_tie
-  lines += writer.push(item(next))
+  expect push_word(edit writer, "d4") fails :broken_tie
+  lines += push_word(edit writer, next)
   hyphen = if has_bar { "" } else { `"` }
   expect (lines + writer.finish()).map(line => line.cells.utf8_lossy())
     == [`"?` + "{sign}@C{hyphen}", `"?`]
@@ -360,7 +327,7 @@ test "lines keep coming between breaks, however wide they may be" {
   var writer = Writer(standard_style(10_000)), returned = 0
   first = each("c4", "(c4")
   for id in 0..100 {
-    returned += writer.push(item(if id == 0 { first } else { "d4" })).size
+    returned += push_word(edit writer, if id == 0 { first } else { "d4" }).size
     returned += writer.push_break().size
     expect id - returned < max_short_slur
   }

@@ -4,6 +4,7 @@ import ./braille { Writer }
 import ./line { Line }
 import ./music { Alteration, Bar, Item, Key, Length, Letter, Marks, Pitch, Value }
 import ./style { Style }
+import ./writing { push_item }
 
 // If it lacks its last bar line, `finish` is called in place of that.
 pub data Melody { measures: List<Measure>, lacks_last_bar: Bool }
@@ -135,17 +136,7 @@ pub fn in_key(key: Key, letter: Letter) -> Alteration {
 pub fn transcribe(style: Style, events: [Event]) -> List<Line> {
   var writer = Writer(style), lines = List<Line>()
   for event in events {
-    item = event.item
-    lines += if item.pitch is some(pitch) {
-      if item.marks == Marks {} {
-        writer.push_note(item.id, pitch, item.length)
-      } else {
-        writer.push_marked_note(item.id, pitch, item.length, item.marks)
-      }
-    } else {
-      writer.push_rest(item.id, item.length)
-    }
-
+    lines += push_item(edit writer, event.item)
     if event.breaks is some(:before_bar | :both) { lines += writer.push_break() }
     if event.bar is some(bar) { lines += writer.push_bar(bar) }
     if event.breaks is some(:after_bar | :both) { lines += writer.push_break() }
