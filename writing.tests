@@ -34,13 +34,13 @@ pub fn lines_of(melody: Str, style: Style = plain_style()) -> List<Line> {
 }
 
 // Returns the lines in Braille ASCII.
-pub fn braille(melody: Str, style: Style = plain_style()) -> List<Text> {
+pub fn written(melody: Str, style: Style = plain_style()) -> List<Text> {
   lines_of(melody, style).map(line => line.cells.utf8_lossy())
 }
 
 // Does the same in the standard style, which has the signs for ties and slurs.
 pub fn phrased(melody: Str, width: Size = 40, key: Key = 0) -> List<Text> {
-  braille(melody, standard_style(width, key))
+  written(melody, standard_style(width, key))
 }
 
 // Returns the cells that each link covers.
