@@ -1,6 +1,6 @@
 import ./samples { pitch }
 
-// Returns the notes that get an accidental. A "/" is a line break inside the measure.
+// Returns the notes that get an accidental. A "/" is where the measure is divided.
 fn signed(key: Key, measure: Str) -> Text {
   var accidentals = Accidentals {}, names = List<Text>()
   for word in measure.words() {
@@ -36,7 +36,7 @@ test "an accidental doesn't reach other octaves" {
   expect signed(0, "cb0 b#8 cb0 b#8") == "cb0 b#8"
 }
 
-test "after a line break, a note that was altered is signed whichever way it goes" {
+test "after a hyphen, a note that was altered is signed whichever way it goes" {
   expect signed(0, "f#4 / g4 f#4 f#4") == "f#4 f#4"
   expect signed(0, "f#4 / g4 / f4 f4") == "f#4 f4"
   expect signed(0, "f#4 f4 / f4") == "f#4 f4"

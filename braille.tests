@@ -25,7 +25,7 @@ test "a bar line with nothing before it is refused, and changes nothing" {
   expect writer.finish().map(line => line.cells) == [cells("V")]
 }
 
-test "tables without the signs refuse any tie or slur" {
+test "any tie or slur is refused if the tables have no signs for them" {
   var writer = Writer(plain_style(12))
   expect push_word(edit writer, each("c4~", "(c4", "c4)")) fails :no_signs
   expect push_word(edit writer, "c4") == [] and push_word(edit writer, "d4") == []

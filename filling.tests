@@ -26,7 +26,7 @@ test "a measure that fits isn't divided for want of room for a hyphen" {
   expect written("c4 ".repeat(12), style) == [`"????????????`]
 }
 
-test "nor is the rest of a divided measure, however long the measure is" {
+test "the rest of a divided measure isn't divided again for want of room for a hyphen" {
   var style = plain_style(13)
   style.signs.hyphen = cells("---")
   full_lines = each(1..=14)

@@ -1,5 +1,5 @@
-// A slow, plain writer, which follows NOTES.md and calls none of the library's code. It has the
-// whole melody at once, and remembers nothing: it looks back for whatever it needs.
+// A slow, plain writer, which follows README.md and NOTES.md and calls none of the library's code.
+// It has the whole melody at once, and remembers nothing: it looks back for whatever it needs.
 
 import ./generated_styles { Plan, Spare }
 import ./line { Line, Link }
@@ -205,7 +205,7 @@ fn expect_agreement(style: Style, events: [Event]) {
   expect transcribe(style, events) == Model { style, events }.lines()
 }
 
-test "the library writes what the model does, with the standard signs" (
+test "the library agrees with the model, with the standard signs and no ties or slurs" (
   melody: Melody,
   key: Key,
   spare: Spare,
@@ -214,17 +214,25 @@ test "the library writes what the model does, with the standard signs" (
   expect_agreement(style, melody.events(style))
 }
 
-test "and with their ties and slurs" (melody: Melody, key: Key, spare: Spare) {
+test "the library agrees with the model, with the standard signs for ties and slurs" (
+  melody: Melody,
+  key: Key,
+  spare: Spare,
+) {
   style = standard_style(16 + spare, key)
   expect_agreement(style, melody.events(style))
 }
 
-test "and with any signs and rules" (melody: Melody, plan: Plan) {
+test "the library agrees with the model, with any signs and rules" (melody: Melody, plan: Plan) {
   expect_agreement(plan.style(), melody.events(plan.style()))
 }
 
 // Few generated measures are longer than a line.
-test "and where measures run over several lines" (melody: Melody, plan: Plan, period: u8) {
+test "the library agrees with the model where measures run over several lines" (
+  melody: Melody,
+  plan: Plan,
+  period: u8,
+) {
   var events = melody.events(plan.style())
   for at, edit event in events {
     if (at + 1) % (Int(period) + 1) != 0 { event.bar = none }
@@ -234,36 +242,46 @@ test "and where measures run over several lines" (melody: Melody, plan: Plan, pe
 }
 
 // With one cell to an item, a measure comes as near as it can to the most items that a line holds.
-test "and for a measure of each length, up to several lines" {
+fn narrow_style(hyphen_size: Size) -> Style {
   var style = plain_style(14)
-  style.signs.hyphen = List.filled(each(1..=4), u8('-'))
-  sound = item(each("r", "c4"))
+  style.signs.hyphen = List.filled(hyphen_size, u8('-'))
+  style
+}
+
+// A measure of `count` of the same note or rest.
+fn measure_of(word: Str, count: Size, bar: Bar) -> List<Event> {
+  List.filled(count - 1, Event { item: item(word), bar: none }) + [Event { item: item(word), bar }]
+}
+
+test "the library agrees with the model for a measure of each length, up to several lines" {
+  style = narrow_style(each(1..=4))
+  word = each("r", "c4")
   bar = each(Bar.all)
-  for count in 0..60 {
-    last = Event { item: sound, bar }
-    measure = List.filled(count, Event { item: sound, bar: none }) + [last]
-    expect_agreement(style, [Event { item: item("r"), bar: :single }] + measure + measure)
+  for count in 1..=60 {
+    measure = measure_of(word, count, bar)
+    expect_agreement(style, measure_of("r", 1, :single) + measure + measure)
   }
 }
 
-test "and with breaks" (melody: Melody, plan: Plan, breaks: List<Break>) {
+test "the library agrees with the model where breaks are pushed" (
+  melody: Melody,
+  plan: Plan,
+  breaks: List<Break>,
+) {
   // Few generated lines would fill up if they had all of the breaks.
   some_breaks = breaks.first_items(each(2, 1000))
   expect_agreement(plan.style(), with_breaks(melody.events(plan.style()), some_breaks))
 }
 
-test "and with a break at each place in a measure of each length" {
-  var style = plain_style(14)
-  style.signs.hyphen = List.filled(each(1, 3), u8('-'))
-  sound = item(each("r", "c4"))
+test "the library agrees with the model for a break at each place in a measure of each length" {
+  style = narrow_style(each(1, 3))
+  word = each("r", "c4")
   bar = each(Bar.single, Bar.sectional)
-  for count in 0..32 {
-    last = Event { item: sound, bar }
-    measure = List.filled(count, Event { item: sound, bar: none }) + [last]
-    for at in 0..=count {
-      var broken = copy measure
+  for count in 1..=32 {
+    for at in 0..count {
+      var broken = measure_of(word, count, bar)
       broken[at].breaks = :before_bar
-      expect_agreement(style, [Event { item: item("r"), bar: :single }] + broken + [last])
+      expect_agreement(style, measure_of("r", 1, :single) + broken + measure_of(word, 1, bar))
     }
   }
 }

@@ -1,17 +1,21 @@
 // Writes generated melodies, and reads them back as a person would. The readers here know the
 // standard signs and rules by heart, and call none of the library's code.
 
+import ./generated_styles { Spare }
 import ./line { Line }
 import ./melodies { Break, Event, Melody, bar_after, in_key, transcribe, with_breaks }
 import ./music { Alteration, Bar, Key, Letter, Marks, Pitch }
 import ./samples { plain_style, standard_style }
 import ./style { Style }
 
-type Width = Int where 12 <= it <= 42
+// The cells of the widest note and a double bar, which is the least that a line may have.
+fn widest_with_bar(is_phrased: Bool) -> Int {
+  if is_phrased { 16 } else { 12 }
+}
 
-// With ties and slurs, the widest note has four more cells.
-fn style_of(width: Width, key: Key, is_phrased: Bool) -> Style {
-  if is_phrased { standard_style(width + 4, key) } else { plain_style(width, key) }
+fn style_of(spare: Spare, key: Key, is_phrased: Bool) -> Style {
+  width = widest_with_bar(is_phrased) + spare
+  if is_phrased { standard_style(width, key) } else { plain_style(width, key) }
 }
 
 // A note or a rest as it was read, with the bar line after it. `value` is 0 for a whole or a 16th,
@@ -171,10 +175,10 @@ fn implied_octave(previous: Pitch, letter: Letter) -> Int {
 test "someone who reads from the top finds each item where its link says, and each bar line" (
   melody: Melody,
   key: Key,
-  width: Width,
+  spare: Spare,
   breaks: List<Break>,
 ) {
-  style = style_of(width, key, each(false, true))
+  style = style_of(spare, key, each(false, true))
   events = with_breaks(melody.events(style), breaks[..each(0, breaks.size)])
   lines = transcribe(style, events)
   var reader = Reader { key, has_read_from_top: true }
@@ -192,13 +196,13 @@ fn without_first_slur(take heard: List<Heard>) -> List<Heard> {
   kept
 }
 
-test "so does someone who starts at any line" (
+test "someone who starts at any line finds each item where its link says, and each bar line" (
   melody: Melody,
   key: Key,
-  width: Width,
+  spare: Spare,
   breaks: List<Break>,
 ) {
-  style = style_of(width, key, each(false, true))
+  style = style_of(spare, key, each(false, true))
   events = with_breaks(melody.events(style), breaks[..each(0, breaks.size)])
   for line in transcribe(style, events) {
     var reader = Reader { key, has_read_from_top: false }
@@ -210,24 +214,47 @@ test "so does someone who starts at any line" (
   }
 }
 
+// A line's cells, and the events that it has links for.
+data Passage { cells: List<u8>, events: List<Event>, is_divided: Bool, is_last: Bool }
+
+// Writes the events, and expects that the lines have a link for each.
+fn passages(style: Style, events: [Event]) -> List<Passage> {
+  var found = List<Passage>(), done = 0
+  for line in transcribe(style, events) {
+    first = done
+    done += line.links.size
+    found.push(Passage {
+      cells: line.cells,
+      events: events[first..done],
+      is_divided: bar_after(events, done - 1) is none,
+      is_last: done == events.size,
+    })
+  }
+
+  expect done == events.size
+  found
+}
+
+fn Passage.expect_fit_and_hyphen(self, style: Style) {
+  expect 0 < @cells.size <= style.width
+  expect @cells.ends_with(`"`) == @is_divided
+}
+
 test "lines fit, and have a hyphen just where a measure is divided" (
   melody: Melody,
   key: Key,
-  width: Width,
+  spare: Spare,
 ) {
-  style = style_of(width, key, each(false, true))
-  events = melody.events(style)
-  var done = 0
-  for line in transcribe(style, events) {
-    expect 0 < line.cells.size <= style.width
-    done += line.links.size
-    is_divided = bar_after(events, done - 1) is none
-    expect line.cells.ends_with(`"`) == is_divided
+  is_phrased = each(false, true)
+  style = style_of(spare, key, is_phrased)
+  for passage in passages(style, melody.events(style)) {
+    passage.expect_fit_and_hyphen(style)
 
-    // A divided measure starts its own line, and fills it but for less than the widest note.
-    // Ties and slurs add as much to that as to the line.
-    if is_divided {
-      expect not line.cells.has(' ') and line.cells.size > width - 11
+    // A divided measure starts its own line, and fills it so far that the widest note and a double
+    // bar wouldn't fit in place of the hyphen.
+    if passage.is_divided {
+      room = style.width - passage.cells.size + style.signs.hyphen.size
+      expect not passage.cells.has(' ') and room < widest_with_bar(is_phrased)
     }
   }
 }
@@ -235,20 +262,14 @@ test "lines fit, and have a hyphen just where a measure is divided" (
 test "a line ends at each break, and has a hyphen only if its measure goes on" (
   melody: Melody,
   key: Key,
-  width: Width,
+  spare: Spare,
   breaks: List<Break>,
 ) {
-  style = style_of(width, key, each(false, true))
-  events = with_breaks(melody.events(style), breaks)
-  var done = 0
-  for line in transcribe(style, events) {
-    expect 0 < line.cells.size <= style.width
-    expect events[done..done + line.links.size - 1].all(event => event.breaks is none)
-    done += line.links.size
-    expect line.cells.ends_with(`"`) == (bar_after(events, done - 1) is none)
+  style = style_of(spare, key, each(false, true))
+  for passage in passages(style, with_breaks(melody.events(style), breaks)) {
+    passage.expect_fit_and_hyphen(style)
+    expect passage.events[..passage.events.size - 1].all(event => event.breaks is none)
   }
-
-  expect done == events.size
 }
 
 test "at the largest width, a line ends only at a break" (
@@ -258,9 +279,7 @@ test "at the largest width, a line ends only at a break" (
 ) {
   style = standard_style(1 << 56, key)
   events = with_breaks(melody.events(style), breaks[..each(0, breaks.size)])
-  var done = 0
-  for line in transcribe(style, events) {
-    done += line.links.size
-    expect done == events.size or events[done - 1].breaks is not none
+  for passage in passages(style, events) {
+    expect passage.is_last or passage.events[passage.events.size - 1].breaks is not none
   }
 }

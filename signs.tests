@@ -34,7 +34,7 @@ test "the hyphen may share its cells only with a sign that never ends a line" {
 
 fn check_with(phrasing: PhrasingSigns) { SignTables { ..plain_signs(), phrasing }.check() }
 
-test "the signs for ties and slurs are checked like the others" {
+test "the signs for ties and slurs are refused if they're empty or confusable" {
   signs = standard_phrasing()
   check_with(signs)
   expect check_with(PhrasingSigns { ..signs, slur: [] }) fails :empty_sign(:slur)
@@ -50,7 +50,7 @@ test "the signs for ties and slurs are checked like the others" {
   }) fails :confusable_signs(:slur, :closing_bracket)
 }
 
-test "one of them may begin another if what's left could never follow it" {
+test "a tie, a slur sign or a bracket may overlap another sign if the next cell tells them apart" {
   signs = standard_phrasing()
   check_with(PhrasingSigns {
     ..signs,

@@ -9,7 +9,7 @@ test "a slur of two to four notes has slur signs" {
   expect covered("(f#4:4.~ f#4) (g4 a4)~") == [`%"]'C@C`, "]", `\C`, "[@C"]
 }
 
-test "one that has five notes or a rest, or is left open, has brackets" {
+test "a slur that has five notes or a rest, or is left open, has brackets" {
   melody = "(c4 d4 e4 f4) | (g4 a4 b4 c5 | d5:2)~ d5:2 | (c5 r b4) (a4"
   expect phrased(melody) == [`"?C:C$C] ;B\[W? O^2@CO ;B?VW^2;B[`]
   expect covered(melody)[4] == `;B\` and covered(melody)[8] == "O^2@C"

@@ -12,7 +12,7 @@ test "a line has to hold the widest note and a double bar" {
   expect refusal(plain_style(0)) == "a line needs at least 12 cells with these signs"
 }
 
-test "and a tie and a bracket too, if the tables have them" {
+test "a line has to hold a tie and a bracket too, if the tables have them" {
   standard_style(16).check()
   expect standard_style(15).check() fails :too_narrow(16)
 }
