@@ -12,23 +12,26 @@ pub enum Event {
 /// line break. A note or a rest with no value is a quarter. A note may have `(` before it to begin
 /// a slur, and after it `)` to end one and then `~` for a tie.
 pub fn parse_event(word: &str) -> Option<Event> {
-    Some(match word.split_once(':').unwrap_or((word, "4")) {
-        _ if word == "|" => Event::Bar(Bar::Single),
-        _ if word == "||" => Event::Bar(Bar::Sectional),
-        _ if word == "|]" => Event::Bar(Bar::Final),
-        _ if word == "/" => Event::Break,
-        ("r", length) => Event::Rest(parse_length(length)?),
-        _ => parse_note(word)?,
+    Some(match word {
+        "|" => Event::Bar(Bar::Single),
+        "||" => Event::Bar(Bar::Sectional),
+        "|]" => Event::Bar(Bar::Final),
+        "/" => Event::Break,
+        _ => parse_note_or_rest(word)?,
     })
 }
 
-fn parse_note(word: &str) -> Option<Event> {
+fn parse_note_or_rest(word: &str) -> Option<Event> {
     let (word, begins_slur) = word.strip_prefix('(').map_or((word, false), |rest| (rest, true));
     let (word, is_tied) = word.strip_suffix('~').map_or((word, false), |rest| (rest, true));
     let (word, ends_slur) = word.strip_suffix(')').map_or((word, false), |rest| (rest, true));
-    let (pitch, length) = word.split_once(':').unwrap_or((word, "4"));
-    let marks = Marks { is_tied, begins_slur, ends_slur };
-    Some(Event::Note(parse_pitch(pitch)?, parse_length(length)?, marks))
+    let (name, length) = word.split_once(':').unwrap_or((word, "4"));
+    let length = parse_length(length)?;
+    if name == "r" {
+        let has_marks = is_tied || begins_slur || ends_slur;
+        return (!has_marks).then_some(Event::Rest(length));
+    }
+    Some(Event::Note(parse_pitch(name)?, length, Marks { is_tied, begins_slur, ends_slur }))
 }
 
 fn parse_pitch(name: &str) -> Option<Pitch> {

@@ -77,6 +77,16 @@ fn a_bar_line_or_a_break_takes_no_value_and_a_colon_needs_a_real_one() {
     }
 }
 
+#[test]
+fn a_word_with_its_marks_out_of_order_or_on_a_rest_is_unreadable() {
+    for (melody, word) in [("(c4 d4~)", "2 (d4~))"), ("(r", "1 ((r)"), ("r:2~", "1 (r:2~)")] {
+        assert_eq!(
+            run(&["0", "40"], melody).unwrap_err(),
+            format!("transcribe: word {word}: not a note, a rest, a bar line or a break\n")
+        );
+    }
+}
+
 /// What a user calls the word. There's no `_` arm, so a new kind of word has to be named here.
 fn kind(event: Event) -> &'static str {
     match event {
@@ -116,9 +126,6 @@ fn a_bad_mark_is_named() {
         ("(c4 (d4", "2 ((d4): a slur can't begin while another is open"),
         ("c4)", "1 (c4)): there's no slur to end"),
         ("(c4)", "1 ((c4)): a note can't both begin and end a slur"),
-        ("(c4 d4~)", "2 (d4~)): not a note, a rest, a bar line or a break"),
-        ("(r", "1 ((r): not a note, a rest, a bar line or a break"),
-        ("r:2~", "1 (r:2~): not a note, a rest, a bar line or a break"),
     ] {
         let expected = format!("transcribe: word {complaint}\n");
         assert_eq!(run(&["0", "40"], melody).unwrap_err(), expected);
