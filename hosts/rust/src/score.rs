@@ -17,21 +17,28 @@ pub fn parse_event(word: &str) -> Option<Event> {
         "||" => Event::Bar(Bar::Sectional),
         "|]" => Event::Bar(Bar::Final),
         "/" => Event::Break,
-        _ => parse_note_or_rest(word)?,
+        _ if word.starts_with('r') => parse_rest(word)?,
+        _ => parse_note(word)?,
     })
 }
 
-fn parse_note_or_rest(word: &str) -> Option<Event> {
+fn parse_rest(word: &str) -> Option<Event> {
+    let (name, length) = split_length(word)?;
+    (name == "r").then_some(Event::Rest(length))
+}
+
+fn parse_note(word: &str) -> Option<Event> {
     let (word, begins_slur) = word.strip_prefix('(').map_or((word, false), |rest| (rest, true));
     let (word, is_tied) = word.strip_suffix('~').map_or((word, false), |rest| (rest, true));
     let (word, ends_slur) = word.strip_suffix(')').map_or((word, false), |rest| (rest, true));
-    let (name, length) = word.split_once(':').unwrap_or((word, "4"));
-    let length = parse_length(length)?;
-    if name == "r" {
-        let has_marks = is_tied || begins_slur || ends_slur;
-        return (!has_marks).then_some(Event::Rest(length));
-    }
+    let (name, length) = split_length(word)?;
     Some(Event::Note(parse_pitch(name)?, length, Marks { is_tied, begins_slur, ends_slur }))
+}
+
+/// Returns what's before the word's colon, and the length after it, which is a quarter by default.
+fn split_length(word: &str) -> Option<(&str, Length)> {
+    let (name, length) = word.split_once(':').unwrap_or((word, "4"));
+    Some((name, parse_length(length)?))
 }
 
 fn parse_pitch(name: &str) -> Option<Pitch> {
