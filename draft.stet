@@ -17,7 +17,6 @@ import ./phrasing { Entry, Open, items_of }
 import ./reading {
   Reader, Sound, octave_sign_is_left_out_when_implied, proofread, sound_of, with_marks,
 }
-import ./repeats { repeat_size }
 import ./signs { Cell, Sign, SignTables, are_in_order, shape_of, spelled_in_two }
 import ./splitting { split_undoes_spelling }
 import ./style { Style }
@@ -230,6 +229,11 @@ table sign_of(bar: Bar) -> Sign? {
   :single    => none
   :sectional => some(:sectional_bar)
   :final     => some(:final_bar)
+}
+
+// The repeat sign, and the tie after it if the measure's last item has one.
+pub fn repeat_size(tables: SignTables, last: Entry) -> Int {
+  tables.repeat.size + if last.item.marks.is_tied { tables.cells(:tie).size } else { 0 }
 }
 
 pub fn bar_size(tables: SignTables, bar: Bar) -> Size {

@@ -3,7 +3,7 @@
 
 must not panic
 
-import ./draft { Draft, bar_size, ending_size }
+import ./draft { Draft, ending_size }
 import ./layout {
   ending_cells, ends_in_measure, first_note_is_marked, is_abbreviated, is_last_measure,
   is_same_music, links_are_right, no_bars, shows_bars, with_bar,
@@ -166,11 +166,7 @@ pub fn Scribe.try_repeat(edit self, entries: [Entry], bar: Bar) -> Bool {
   claim result == (old self).may_abbreviate(entries, bar)
   claim @finished == old @finished and if result { @ends_abbreviated() }
 
-  room = @draft.room(@style) - bar_size(@style.signs, bar)
-  if not should_abbreviate(@style, @draft.context, @draft.repeatable_measure(), entries, room) {
-    return false
-  }
-
+  if not should_abbreviate(@draft, @style, entries, bar) { return false }
   @draft.write_repeat(@style, entries, bar)
   true
 }
