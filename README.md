@@ -33,7 +33,7 @@ The melody is made of these words:
 
 | Word | What it means |
 |-|-|
-| `d4`, `f#4`, `bb3` | A note is its letter, any of `#`, `##`, `b` and `bb`, and its octave. Middle C is `c4`. |
+| `d4`, `f#4`, `bb3` | A note is its letter, then perhaps `#`, `##`, `b` or `bb`, and then its octave. Middle C is `c4`. |
 | `r` | This is a rest. |
 | `b4:8`, `r:2` | A value may follow a colon: 1 for a whole note, 2 for a half, and so on to 128. Without one, it's a quarter. |
 | `c5:4.` | Dots follow the value, so this is a dotted quarter. |
