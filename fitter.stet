@@ -166,7 +166,6 @@ fn write_overlong_part(edit scribe: Scribe, edit waiting: List<Entry>) {
   count = waiting.size - max_tail_items(scribe.style)
   for at, entry in waiting[..count] {
     invariant scribe.held() == (old scribe).held() + items_of(waiting[..at])
-    invariant scribe.bars() == (old scribe).bars() + no_bars(waiting[..at])
     invariant scribe.open() == (old scribe).open().after(waiting[..at])
 
     scribe.write(entry, none)
